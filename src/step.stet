@@ -1,0 +1,61 @@
+// A step as the writer describes it: its words, how long it takes and what kind of work it is.
+import json { Json }
+import unicode
+
+// In order, from the nearest to the farthest.
+pub table Distance | label: Str {
+  minutes          | "a few minutes"
+  hour             | "about an hour"
+  day              | "most of a day"
+  longer           | "several days or more"
+}
+
+pub table Kind | label: Str {
+  make         | "making something"
+  learn        | "learning something"
+  ask          | "asking someone"
+  practice     | "practicing"
+  arrange      | "arranging things"
+}
+
+pub data Step { words: Text, distance: Distance, kind: Kind? = none }
+pub Step is Json
+
+pub fn Distance.nearer(self) -> Distance? { Distance.all.get(Int(self) - 1) }
+pub fn Distance.farther(self) -> Distance? { Distance.all.get(Int(self) + 1) }
+pub fn Distance.is_beyond(self, other: Distance) -> Bool { Int(self) > Int(other) }
+
+// Two steps with the same key count as the same step, however they were typed.
+pub fn Step.key(self) -> Text { key_of(@words) }
+
+// Leaves out case, spacing and the punctuation of a sentence.
+pub fn key_of(words: Str) -> Text {
+  unicode.split_where(unicode.name_key(words), is_filler).join("")
+}
+
+fn is_filler(c: Char) -> Bool {
+  c.is_space()
+    or unicode.is_default_ignorable(c)
+    or c is '.' | ',' | ';' | ':' | '!' | '?' | '-' | '\'' | '"' | '(' | ')'
+    or c is '…' | '–' | '—' | '‘' | '’' | '“' | '”' | '。' | '、' | '！' | '？'
+}
+
+// Returns a typed line with single spaces, and with nothing that could control a terminal.
+pub fn tidy(line: Str) -> Text {
+  unicode
+    .split_where(line, c => c.is_space() or c.is_unsafe_to_print())
+    .filter(word => not word.is_empty())
+    .join(" ")
+}
+
+test "case, spacing and punctuation don't make a new step" {
+  expect key_of(each("call  SAM!", "\"Call Sam\"…", "call-sam", "Call\u{200b} Sam"))
+    == key_of("Call Sam")
+  expect key_of("CAFE\u{301}") == key_of("café")
+}
+
+expect key_of("Write 1 page") != key_of("Write 2 pages")
+expect key_of("?!") == ""
+expect tidy(" a\t\u{1b}b  c\r") == "a b c"
+expect Distance.minutes.nearer() is none and Distance.minutes.farther() == :hour
+expect Distance.longer.nearer() == :day and Distance.longer.farther() is none
