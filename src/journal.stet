@@ -2,7 +2,12 @@
 import json { Json }
 import time { Date }
 import ./roads { Roads, StopId, comes_before, leads_somewhere_wanted }
-import ./step { Step }
+import ./step { Step, key_of }
+
+pub type Outcome =
+  | ride  // the step is finished
+  | partway
+  | stall
 
 pub type Event =
   | hope    // a new destination
@@ -10,9 +15,12 @@ pub type Event =
   | detour  // a new stop in place of another
   | reworded
   | dropped
+  | report(Outcome)
 
 // An entry has its own copy of the step, since the stop may be reworded later.
 pub data Entry { date: Date, event: Event, stop: StopId, step: Step }
+
+pub fn Entry.is_report(self) -> Bool { @event is :report(_) }
 
 // The journal's suggestion. It's asked about on the first visit after the day it was written.
 pub data Sign { stop: StopId, written: Date }
@@ -21,9 +29,23 @@ pub type Journal {
   pub readonly roads: Roads = Roads.new(),
   pub readonly log: List<Entry> = [],
   pub readonly sign: Sign? = none,
+  pub readonly worn_out: Set<Text> = Set(),  // the keys of the steps that stalled twice
 }
   claim every entry in @log { 0 <= entry.stop < @roads.stops.size }
-  claim if @sign is some(held) { @roads.is_clear(held.stop) }
+  claim if @sign is some(held) {
+    @roads.is_clear(held.stop) and not @worn_out.has(@roads.stops[held.stop].step.key())
+  }
+
+  // Words that have worn out stay that way.
+  claim every method {
+    every key in old @worn_out { @worn_out.has(key) }
+  }
+
+  // Nothing but the writer's report adds a ride or a stall, or wears words out.
+  claim every method except [report] {
+    @log.filter(entry => entry.is_report()) == (old @log).filter(entry => entry.is_report())
+      and @worn_out == old @worn_out
+  }
 
 pub Journal is Json { is_saved = true }
 
@@ -31,7 +53,17 @@ pub fn Journal.new() -> Journal { Journal {} }
 
 pub fn Journal.step(self, id: StopId) -> read Step { @roads.stops[id].step }
 
-pub fn Journal.can_offer(self, id: StopId) -> Bool { @roads.is_clear(id) }
+pub fn Journal.is_worn_out(self, words: Str) -> Bool { @worn_out.has(key_of(words)) }
+
+pub fn Journal.can_offer(self, id: StopId) -> Bool {
+  @roads.is_clear(id) and not @is_worn_out(@step(id).words)
+}
+
+// The stop to ask about today. A sign dated in the future is asked about too, so that one visit
+// with a wrong clock doesn't hold the journal up.
+pub fn Journal.due(self, today: Date) -> StopId? {
+  if @sign is some(held) and held.written != today { held.stop } else { none }
+}
 
 // Every suggestion goes through here.
 pub fn Journal.hold(edit self, id: StopId, today: Date) {
@@ -60,7 +92,7 @@ pub fn Journal.add_detour(edit self, around: StopId, step: Step, today: Date) ->
 }
 
 pub fn Journal.reword(edit self, id: StopId, step: Step, today: Date) {
-  require @roads.is_ahead(id)
+  require @roads.is_ahead(id), not @is_worn_out(step.words)
 
   @roads.reword(id, step)
   @log.push(Entry { date: today, event: :reworded, stop: id, step })
@@ -75,7 +107,59 @@ pub fn Journal.drop(edit self, id: StopId, today: Date) {
   @sign = if_still_clear(@sign, @roads)
 }
 
+// A ride can be reported for any stop at any time. The other outcomes are answers about the sign.
+pub fn Journal.report(edit self, id: StopId, outcome: Outcome, today: Date) {
+  require @roads.is_ahead(id), outcome is :ride or @due(today) == id
+
+  spec taken = old @step(id)
+  claim @log == old @log + [Entry { date: today, event: :report(outcome), stop: id, step: taken }]
+  claim (@roads.stops[id].status is :reached) == (outcome is :ride)
+
+  // A stall wears the words out if they stalled before, unless that step got its ride in the end.
+  claim if outcome is :stall {
+    @worn_out.has(taken.key()) == any entry in old @log {
+      entry.event is :report(:stall)
+        and entry.step.key() == taken.key()
+        and @roads.stops[entry.stop].status is not :reached
+    }
+  }
+
+  // So whatever happened in between, no stop is offered after a second stall in the same words.
+  claim every entry in old @log {
+    if outcome is :stall and entry.event is :report(:stall) and entry.stop == id {
+      entry.step.words != taken.words or not @can_offer(id)
+    }
+  }
+
+  entry = Entry { date: today, event: :report(outcome), stop: id, step: @step(id) }
+  match outcome {
+    :ride => {
+      @roads.close(id, :reached)
+      @sign = if_still_clear(@sign, @roads)
+    }
+    :partway => @sign = Sign { stop: id, written: today }
+    :stall => {
+      key = entry.step.key()
+      @sign = none
+      if @has_stalled(key) { _ = @worn_out.add(key) }
+    }
+  }
+
+  @log.push(entry)
+}
+
+// A stall is forgotten once its step gets a ride, so that a daily habit can keep its words.
+fn Journal.has_stalled(self, key: Str) -> Bool {
+  @log.any(entry => {
+    entry.event is :report(:stall)
+      and @roads.stops[entry.stop].status is not :reached
+      and entry.step.key() == key
+  })
+}
+
 fn Journal.add(edit self, step: Step, toward: StopId?, event: Event, today: Date) -> StopId {
+  require event is not :report(_)
+
   id = @roads.add(step, toward)
   @log.push(Entry { date: today, event, stop: id, step })
   @sign = if_still_clear(@sign, @roads)

@@ -47,3 +47,61 @@ test "a saved journal whose sign skips ahead is refused" {
   expect json.try_decode<Journal>(saved) == sample()
   expect json.try_decode<Journal>(saved.replace(`"sign":{"stop":1`, `"sign":{"stop":0`)) is none
 }
+
+// Holds the stop up on one day, and reports on it the next.
+fn Journal.try_out(edit self, id: StopId, outcome: Outcome, on: Int) {
+  @hold(id, day(on - 1))
+  @report(id, outcome, day(on))
+}
+
+test "a sign is asked about on any day but the one it was written on" {
+  expect sample().due(day(0)) is none
+  expect sample().due(day(each(1, 400, -3))) == 1
+}
+
+test "a ride opens the way to the farther stop" {
+  var journal = sample()
+  journal.report(1, :ride, day(0))
+  expect journal.sign is none and journal.can_offer(0) and not journal.can_offer(1)
+}
+
+test "getting part of the way keeps the sign, however often" {
+  var journal = sample()
+  for number in 1..5 { journal.report(1, :partway, day(number)) }
+  expect journal.sign == Sign { stop: 1, written: day(4) }
+}
+
+test "a second stall wears a step out until it's reworded" {
+  var journal = sample()
+  journal.try_out(1, :stall, 1)
+  expect journal.can_offer(1)
+
+  journal.try_out(1, :partway, 2)
+  journal.try_out(1, :stall, 3)
+  expect not journal.can_offer(1)
+
+  journal.try_out(journal.add_nearer(1, a_step("Find a pen"), day(3)), :ride, 4)
+  expect not journal.can_offer(1)
+
+  journal.reword(1, a_step("Write a bad page"), day(4))
+  expect journal.can_offer(1)
+}
+
+test "dropping a step and writing it again doesn't clear its stall" {
+  var journal = sample()
+  journal.try_out(1, :stall, 1)
+  again = journal.add_detour(1, a_step("write a PAGE!", :minutes), day(1))
+  journal.try_out(again, :stall, 2)
+  expect not journal.can_offer(again)
+}
+
+test "a habit keeps its words if each stall ends in a ride" {
+  var journal = sample(), page = 1
+  for number in 1..9 by 2 {
+    journal.try_out(page, :stall, number)
+    journal.try_out(page, :ride, number + 1)
+    page = journal.add_nearer(0, a_step("Write a page"), day(number + 1))
+  }
+
+  expect journal.can_offer(page)
+}
