@@ -1,0 +1,103 @@
+// Learns what size and kind of step the writer really takes, and chooses the next sign. It reads
+// only reports, and never their dates, so a silent day can't count against anything.
+import ./journal { Entry, Journal }
+import ./roads { StopId }
+import ./step { Distance, Kind, Step }
+import ./tally { Tally }
+
+// People change, so older reports than these are forgotten.
+pub const remembered_reports = 30
+
+// Chances are percentages.
+const even_chance = 50
+const worth_a_try = 25
+
+pub type Pace { recent: List<Entry> }
+
+pub fn Pace.of(log: [Entry]) -> Pace {
+  Pace { recent: copy log.filter(entry => entry.is_report()).last_items(remembered_reports) }
+}
+
+pub fn Pace.at_distance(self, distance: Distance) -> Tally {
+  Tally.of(@recent.filter(entry => entry.step.distance == distance))
+}
+
+pub fn Pace.of_kind(self, kind: Kind) -> Tally {
+  Tally.of(@recent.filter(entry => entry.step.kind == kind))
+}
+
+// The chance of a ride that's assumed before there are any reports.
+table first_guess(distance: Distance) -> Int {
+  :minutes => 80
+  :hour    => 60
+  :day     => 40
+  :longer  => 25
+}
+
+// The guess weighs as much as two reports, and getting part of the way as much as half a ride.
+fn chance(record: Tally, guess: Int) -> Int {
+  (100 * record.rides + 50 * record.partways + 2 * guess) / (record.tries() + 2)
+}
+
+fn Pace.distance_chance(self, distance: Distance) -> Int {
+  chance(@at_distance(distance), first_guess(distance))
+}
+
+fn Pace.kind_chance(self, kind: Kind?) -> Int {
+  chance(@of_kind(kind else return even_chance), even_chance)
+}
+
+// The farthest distance that the writer has covered, and is likely to cover again.
+pub fn Pace.stride(self) -> Distance? {
+  Distance.all.last_where(distance => {
+    @at_distance(distance).rides > 0 and @distance_chance(distance) >= even_chance
+  })
+}
+
+pub fn Pace.best_kind(self) -> Kind? {
+  Kind.all
+    .filter(kind => @of_kind(kind).rides > 0 and @kind_chance(kind) > even_chance)
+    .max_by(kind => @kind_chance(kind))
+}
+
+// The distance to try next: nearer after a stall, and farther after a ride.
+pub fn Pace.aim(self) -> Distance {
+  last = @recent.last() else return :minutes
+  tried = last.step.distance
+  match last.event {
+    :report(:stall) => {
+      nearer = tried.nearer() else return tried
+      if @stride() is some(usual) and nearer.is_beyond(usual) { usual } else { nearer }
+    }
+    :report(:ride) => {
+      farther = tried.farther() else return tried
+      if @stride() is some(usual) and usual.is_beyond(tried) { return usual }
+      if @distance_chance(farther) >= worth_a_try { farther } else { tried }
+    }
+    else => tried
+  }
+}
+
+// Chances alone would always favor the smallest step, so being far from the aim counts heavily.
+fn Pace.appeal(self, candidate: Step) -> Int {
+  off_aim = (Int(candidate.distance) - Int(@aim())).abs()
+  @distance_chance(candidate.distance) * @kind_chance(candidate.kind) / (1 + 2 * off_aim)
+}
+
+// Returns the stop that suits the writer best. A tie goes to the one that was written last.
+pub fn choose(book: Journal) -> StopId? {
+  claim if result is some(id) { book.can_offer(id) }
+  claim if result is none {
+    every id in 0..book.roads.stops.size { not book.can_offer(id) }
+  }
+
+  learned = Pace.of(book.log)
+  var best: StopId? = none, best_appeal = 0
+  for id in 0..book.roads.stops.size {
+    if not book.can_offer(id) { continue }
+    appeal = learned.appeal(book.step(id))
+    if best is none or appeal >= best_appeal { (best, best_appeal) = (id, appeal) }
+  }
+
+  best
+}

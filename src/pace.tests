@@ -1,0 +1,70 @@
+import ./helpers { a_step, day }
+import ./journal { Outcome }
+
+// Adds steps toward stop 0, and reports on each. None is left unfinished.
+fn Journal.live(edit self, times: Int, distance: Distance, kind: Kind, outcome: Outcome) {
+  for _ in 0..times {
+    id = @add_nearer(0, a_step("Step {@log.size}", distance, kind), day(0))
+    @hold(id, day(0))
+    @report(id, outcome, day(1))
+    if outcome is not :ride { @drop(id, day(1)) }
+  }
+}
+
+fn hopeful() -> Journal {
+  var book = Journal.new()
+  _ = book.add_hope(a_step("Open a bakery", :longer), day(0))
+  book
+}
+
+fn chosen_among(book: Journal, steps: [Step]) -> Step {
+  var with_steps = copy book
+  for candidate in steps { _ = with_steps.add_nearer(0, candidate, day(1)) }
+  with_steps.step(choose(with_steps) else panic("every step can be offered"))
+}
+
+fn chosen_distance(book: Journal) -> Distance {
+  chosen_among(book, Distance.all.map(distance => a_step(distance.name, distance))).distance
+}
+
+expect choose(Journal.new()) is none
+expect chosen_distance(hopeful()) == :minutes
+
+test "each ride aims farther, and a stall aims nearer" {
+  var book = hopeful()
+  book.live(1, :minutes, :make, :ride)
+  expect chosen_distance(book) == :hour
+  book.live(1, :hour, :make, :ride)
+  expect chosen_distance(book) == :day
+  book.live(1, :day, :make, :stall)
+  expect chosen_distance(book) == :hour
+}
+
+test "a size that keeps stalling is left alone, until those stalls are long past" {
+  var book = hopeful()
+  book.live(2, :day, :make, :stall)
+  book.live(10, :hour, :make, :ride)
+  expect chosen_distance(book) == :hour and Pace.of(book.log).stride() == :hour
+  book.live(20, :hour, :make, :ride)
+  expect chosen_distance(book) == :day
+}
+
+test "one small ride doesn't hold back someone with a long stride" {
+  var book = hopeful()
+  book.live(4, :day, :make, :ride)
+  book.live(1, :minutes, :make, :ride)
+  expect chosen_distance(book) == :day
+}
+
+test "the kind that gets rides is chosen" (liked: Kind, avoided: Kind) {
+  if liked == avoided { return }
+  var book = hopeful()
+  book.live(2, :hour, avoided, :stall)
+  book.live(2, :hour, liked, :ride)
+  expect Pace.of(book.log).best_kind() == liked
+  expect chosen_among(book, [a_step("A", :hour, liked), a_step("B", :hour, avoided)]).words == "A"
+}
+
+test "a tie goes to the newest stop" {
+  expect chosen_among(hopeful(), [a_step("A"), a_step("B")]).words == "B"
+}
