@@ -7,7 +7,7 @@ pub table Distance | label: Str {
   minutes          | "a few minutes"
   hour             | "about an hour"
   day              | "most of a day"
-  longer           | "several days or more"
+  longer           | "days or weeks"
 }
 
 pub table Kind | label: Str {
@@ -24,6 +24,12 @@ pub Step is Json
 pub fn Distance.nearer(self) -> Distance? { Distance.all.get(Int(self) - 1) }
 pub fn Distance.farther(self) -> Distance? { Distance.all.get(Int(self) + 1) }
 pub fn Distance.is_beyond(self, other: Distance) -> Bool { Int(self) > Int(other) }
+
+pub fn Step.quoted(self) -> Text { "\"{@words}\"" }
+
+pub fn Step.effort(self) -> Text {
+  if @kind is some(kind) { "{@distance.label} of {kind.label}" } else { @distance.label }
+}
 
 // Two steps with the same key count as the same step, however they were typed.
 pub fn Step.key(self) -> Text { key_of(@words) }

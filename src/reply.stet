@@ -1,0 +1,35 @@
+// Works out what a typed line means.
+import ./journal { Outcome }
+import ./step { Distance, Kind, key_of }
+
+// The writer would rather leave the question.
+pub fn is_pass(line: Str) -> Bool { key_of(line) is "" | "skip" | "pass" | "later" }
+
+pub fn outcome_of(line: Str) -> Outcome? {
+  match key_of(line) {
+    "y" | "yes" | "yeah" | "yep" | "done" | "idid" => :ride
+    "some" | "partly" | "partway" | "abit" | "alittle" => :partway
+    "n" | "no" | "nope" | "notyet" | "nottoday" => :stall
+    else => none
+  }
+}
+
+pub fn distance_of(line: Str) -> Distance? {
+  Distance.all.first_where(choice => picks(line, Int(choice), choice.name, choice.label))
+}
+
+pub fn kind_of(line: Str) -> Kind? {
+  Kind.all.first_where(choice => picks(line, Int(choice), choice.name, choice.label))
+}
+
+// A choice in a menu can be given by its number, its short name or its whole label.
+fn picks(line: Str, position: Int, name: Str, label: Str) -> Bool {
+  line == "{position + 1}" or key_of(line) == name or key_of(line) == key_of(label)
+}
+
+expect outcome_of("Yes!") == :ride and outcome_of("a bit") == :partway
+expect outcome_of("Not yet.") == :stall
+expect outcome_of(each("", "skip", "no idea")) is none
+expect distance_of(each("2", "Hour", "about an hour")) == :hour
+expect distance_of(each("0", "5", "-1", "")) is none
+expect kind_of(each("3", "ask", "asking someone")) == :ask
