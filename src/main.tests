@@ -1,0 +1,88 @@
+// These tests run the real main on a simulated machine.
+import server/scenarios {
+  CommandResult, HostProcess, becomes_true, check_concurrent, read_file, run_command,
+  set_disk_fault, start_command, write_file,
+}
+
+const first_visit = "Write a novel\nWrite a page\n2\n1\n"
+const monday = "--journal j --today 2027-01-04"
+
+fn with_tool(scene: fn()) { scenarios.run(main, autostart: false, scene) }
+
+fn type_and_wait(process: HostProcess, typed: Str, answer: Str) {
+  process.type_text(typed)
+  expect becomes_true(5s, () => process.stdout().contains(answer))
+}
+
+test "the journal is kept under the home folder" with scenarios {
+  with_tool(() => {
+    expect run_command("HOME=ann TZ=UTC", input: first_visit).exit_code == 0
+    expect read_file("ann/.local/share/hitch/journal.json") is not none
+    expect run_command("HOME=ann TZ=UTC").stdout.contains("WRITE A PAGE")
+  })
+}
+
+test "a step is saved by the time it's confirmed" with scenarios {
+  with_tool(() => {
+    process = start_command(monday)
+    type_and_wait(process, first_visit, "as stop 2")
+    process.signal(:kill)
+    _ = process.wait_for_exit(5s)
+    expect run_command(monday).stdout.contains("WRITE A PAGE")
+  })
+}
+
+test "a change that can't be saved isn't confirmed" with scenarios {
+  with_tool(() => {
+    process = start_command(monday)
+    type_and_wait(process, "", "Where do you hope")
+    set_disk_fault(:full)
+    process.type_text("Write a novel\n")
+    expect process.wait_for_exit(5s) == 1 and not process.stdout().contains("on the map")
+  })
+}
+
+test "a damaged journal is left alone" with scenarios {
+  with_tool(() => {
+    damaged = each("", `{"roads":`, `{"sign":{"stop":7,"written":"2027-01-04"}}`)
+    _ = run_command(monday)
+    write_file("j/journal.json", damaged)
+    result = run_command(monday, input: first_visit)
+    expect result.exit_code == 1 and result.stderr.contains("can't be read as a journal")
+    expect read_file("j/journal.json") == damaged
+  })
+}
+
+test "a second window is turned away while the first is open" with scenarios {
+  with_tool(() => {
+    type_and_wait(start_command(monday), "", "Where do you hope")
+    expect run_command(monday, input: first_visit)
+      == CommandResult { exit_code: 1, stderr: "hitch: the journal is open in another window\n" }
+  })
+}
+
+test "two visits at once act as if one came after the other" with scenarios {
+  with_tool(
+    () => check_concurrent(
+      monday,
+      monday,
+      busy: ["another window"],
+      first_input: first_visit,
+      second_input: "Run a marathon\n",
+    )
+  )
+}
+
+test "whatever fails, the journal can be read and has what was confirmed" with scenarios {
+  with_tool(() => {
+    first = simulate(() => run_command(monday, input: first_visit))
+    scenarios.power_loss()
+    second = run_command(monday)
+    expect second.exit_code == 0
+    if first.stdout.contains("on the map") {
+      expect not second.stdout.contains("Where do you hope")
+    }
+
+    if first.stdout.contains("as stop 2") { expect second.stdout.contains("WRITE A PAGE") }
+  })
+}
