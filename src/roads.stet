@@ -33,6 +33,14 @@ pub fn Roads.is_clear(self, id: StopId) -> Bool {
   @is_ahead(id) and not @stops.any(stop => stop.toward == id and stop.status is :ahead)
 }
 
+pub fn Roads.last_clear(self) -> StopId? {
+  for id in reverse 0..@stops.size {
+    if @is_clear(id) { return id }
+  }
+
+  none
+}
+
 pub fn Roads.destination_of(self, id: StopId) -> StopId {
   require @has(id)
 

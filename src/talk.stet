@@ -1,7 +1,7 @@
 // One visit's conversation with the fellow traveler. It takes lines and dates, and uses no ports.
 import time { Date }
-import ./journal { Journal }
-import ./pace
+import ./journal { Journal, Outcome }
+import ./pace { Pace }
 import ./page { Page }
 import ./reply
 import ./roads { StopId }
@@ -10,19 +10,26 @@ import ./step { Distance, Kind, Step, tidy }
 // Why the writer is being asked to write a step.
 type Purpose = hope | nearer(StopId)
 
-type Question = nothing | words(Purpose) | distance(Purpose, Text) | kind(Purpose, Text, Distance)
+type Question =
+  | nothing
+  | moved  // about the sign that's due
+  | words(Purpose)
+  | distance(Purpose, Text)
+  | kind(Purpose, Text, Distance)
 
 pub type Talk {
   pub readonly book: Journal,
   today: Date,
   question: Question = :nothing,
+  passed_on: Date? = none,  // the day when the writer chose not to report
   said: Page = Page.new(),
 }
 
 pub fn Talk.begin(take book: Journal, today: Date) -> Talk {
   var talk = Talk { book, today }
   talk.greet()
-  if talk.book.sign is none { talk.move_on() } else { talk.show_sign() }
+  if talk.book.sign is not none { talk.show_sign() }
+  talk.move_on()
   talk.ask()
   talk
 }
@@ -54,20 +61,36 @@ fn Talk.greet(edit self) {
         + "cardboard."
     )
   }
+
+  if @book.log.last() is some(last) and time.days_between(last.date, @today) > 2 {
+    @said.say("Good to see you again. The road has kept, and there's nothing to make up.")
+  }
 }
 
 fn Talk.ask(edit self) {
   match @question {
     :nothing => {}
+    :moved => @said.say(
+      "Did you move? Say yes if you got there, some for part of the way, or no. Press Enter if "
+        + "you'd rather not say."
+    )
     :words(:hope) => @said.say("Where do you hope to get to? It can be as far off as you like.")
-    :words(:nearer(id)) =>
-      @said.say("What's a stop on the way to {@quoted(id)}? Write one, or press Enter to leave it.")
+    :words(:nearer(id)) => @said.say(
+      "What's a stop on the way to {@quoted(id)}? {@advice()} Write it, or press Enter to leave it."
+    )
     :distance(_, _) => @menu("How long would that take?", Distance.all.map(each => each.label))
     :kind(_, _, _) => @menu(
       "What kind of step is it? Press Enter if it's none of these.",
       Kind.all.map(each => each.label),
     )
   }
+}
+
+fn Talk.advice(self) -> Text {
+  learned = Pace.of(@book.log)
+  size = "Try for {learned.aim().label}"
+  kind = learned.best_kind() else return "{size}."
+  "{size}, and maybe {kind.label}, which gets you rides."
 }
 
 fn Talk.menu(edit self, question: Str, choices: [Str]) {
@@ -78,7 +101,7 @@ fn Talk.menu(edit self, question: Str, choices: [Str]) {
 
 fn Talk.answer(edit self, line: Str) {
   match @question {
-    :nothing => {}
+    :nothing | :moved => @answer_moved(line)
     :words(purpose) => @answer_words(purpose, line)
     :distance(purpose, words) => {
       if reply.is_pass(line) {
@@ -100,6 +123,66 @@ fn Talk.answer(edit self, line: Str) {
   }
 }
 
+fn Talk.answer_moved(edit self, line: Str) {
+  if reply.outcome_of(line) is some(outcome) {
+    if @book.due(@today) is some(id) { return @report(id, outcome) }
+    @said.say("There's no sign to report on until tomorrow.")
+  } else if not reply.is_pass(line) {
+    @said.say("I didn't catch that.")
+  } else if @question is :moved {
+    @passed_on = @today
+    @said.say("Then we'll just watch the road. Nothing is written down, and the sign stays up.")
+  }
+
+  @settle()
+}
+
+fn Talk.report(edit self, id: StopId, outcome: Outcome) {
+  @book.report(id, outcome, @today)
+  match outcome {
+    :ride => @aim_farther(id)
+    :partway => {
+      @said.say("Part of the way is still road behind you. Keep the same sign up.")
+      @show_sign()
+      @settle()
+    }
+    :stall => {
+      @said.say(
+        if @book.can_offer(id) {
+          page.one_of(consolations, @book.log.size)
+        } else {
+          "That's twice for {@quoted(id)}, so I won't hand you those words again. It's the sign "
+            + "that needs changing, and not you."
+        }
+      )
+      @question = :words(:nearer(id))
+    }
+  }
+}
+
+const consolations: List<Text> = [
+  "Nobody stopped for that one. It may just be too far from here.",
+  "Some days the cars all go by. A nearer town often does it.",
+  "No ride, then. Turn the cardboard over, there's room on the back.",
+]
+
+const cheers: List<Text> = ["That's a ride!", "Hop in!", "Brake lights, and a door swings open!"]
+
+fn Talk.aim_farther(edit self, reached: StopId) {
+  next = @book.roads.stops[reached].toward else {
+    @said.say("You've arrived. {@quoted(reached)} was once just marker on cardboard.")
+    return @move_on()
+  }
+
+  @said.say("{page.one_of(cheers, @book.log.size)} {@quoted(reached)} is behind you.")
+  is_too_far = @book.step(next).distance.is_beyond(Pace.of(@book.log).aim())
+  if @book.roads.is_clear(next) and (is_too_far or not @book.can_offer(next)) {
+    @question = :words(:nearer(next))
+  } else {
+    @move_on()
+  }
+}
+
 fn Talk.answer_words(edit self, purpose: Purpose, line: Str) {
   // A bare yes or no is a reply to the question, and not the words of a step.
   if reply.is_pass(line) or reply.outcome_of(line) is some(:stall) { return @settle() }
@@ -107,6 +190,10 @@ fn Talk.answer_words(edit self, purpose: Purpose, line: Str) {
 
   if purpose is :hope {
     return @write(purpose, Step { words: line, distance: :longer })
+  }
+
+  if @book.is_worn_out(line) {
+    return @said.say("Those words have stood by the road twice already. Try different ones.")
   }
 
   @question = :distance(purpose, line)
@@ -130,12 +217,19 @@ fn Talk.write(edit self, purpose: Purpose, written: Step) {
 // Puts up a sign if there's none, and asks for whatever it would take if there's nothing to offer.
 fn Talk.move_on(edit self) {
   @settle()
-  if @book.sign is none { @question = :words(:hope) }
+  if @book.sign is not none { return }
+  worn = @book.roads.last_clear() else {
+    @question = :words(:hope)
+    return
+  }
+
+  @said.say("{@quoted(worn)} is still ahead, but it won't go back on the sign in those words.")
+  @question = :words(:nearer(worn))
 }
 
-// Drops the question, and puts up a sign if there's none.
+// Drops the question, apart from the day's report, and puts up a sign if there's none.
 fn Talk.settle(edit self) {
-  @question = :nothing
+  @question = if @book.due(@today) is none or @passed_on == @today { :nothing } else { :moved }
   if @book.sign is none and pace.choose(@book) is some(id) {
     @book.hold(id, @today)
     @show_sign()
@@ -145,7 +239,13 @@ fn Talk.settle(edit self) {
 fn Talk.show_sign(edit self) {
   held = @book.sign else return @said.say("There's no sign up.")
   offered = @book.step(held.stop)
-  @said.say("Your sign for tomorrow:")
+  @said.say(
+    if held.written == @today {
+      "Your sign for tomorrow:"
+    } else {
+      "Your sign from {page.date_in_words(held.written)}:"
+    }
+  )
   @said.cardboard(offered.words)
 
   destination = @book.roads.destination_of(held.stop)

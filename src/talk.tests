@@ -57,3 +57,74 @@ test "a second visit on the same day shows the same sign" {
   var talk = Talk.begin(first_day().book, day(0))
   expect talk.heard().contains("WRITE A PAGE") and talk.book == first_day().book
 }
+
+// Ends the visit, and comes back some days later to type these lines.
+fn Talk.return_after(edit self, days: Int, lines: [Str]) -> Text {
+  @end()
+  self = Talk.begin(@book, @today.plus_days(days) else panic("the day is off the calendar"))
+  @tell(lines)
+}
+
+test "the next day's visit asks about the sign" {
+  var talk = first_day()
+  opening = talk.return_after(1, [])
+  expect opening.contains("Your sign from 4 January 2027") and opening.contains("Did you move?")
+}
+
+test "a stall asks for a nearer stop, and its ride aims farther again" {
+  var talk = first_day()
+  expect talk.return_after(1, ["no"])
+    .contains(`on the way to "Write a page"? Try for a few minutes`)
+  _ = talk.tell(["Write a line", "1", "1"])
+  expect talk.sign_words() == "Write a line"
+  _ = talk.return_after(1, ["yes"])
+  expect talk.sign_words() == "Write a page"
+  expect talk.return_after(1, ["yes"])
+    .contains(`on the way to "Write a novel"? Try for most of a day, and maybe making something`)
+}
+
+test "a step that stalled twice isn't offered again, and can't be written again" {
+  var talk = first_day()
+  _ = talk.return_after(1, ["no", ""])
+  expect talk.sign_words() == "Write a page"
+  expect talk.return_after(1, ["no"]).contains("That's twice")
+  expect talk.tell(["write a page."]).contains("Try different ones")
+  expect talk.return_after(1, []).contains("won't go back on the sign") and talk.book.sign is none
+  _ = talk.tell(["Write a line", "1", "1"])
+  expect talk.return_after(1, ["yes"]).contains(`on the way to "Write a page"?`)
+  expect talk.book.sign is none
+}
+
+test "a sign can't stall on the day it's written" {
+  var talk = first_day()
+  expect talk.tell(["no"]).contains("until tomorrow") and talk.book == first_day().book
+}
+
+test "silence changes nothing, however long it lasts" {
+  var talk = first_day()
+  expect talk.return_after(each(3, 4000), []).contains("nothing to make up")
+  expect not talk.tell([each("", "skip")]).contains("Did you move?")
+  talk.end()
+  expect talk.book == first_day().book
+}
+
+test "one no after a long silence is one stall" {
+  var talk = first_day()
+  _ = talk.return_after(30, ["no", ""])
+  expect talk.book.log.count(entry => entry.is_report()) == 1 and talk.book.can_offer(1)
+}
+
+test "a terminal that's left open overnight takes the next day's report" {
+  var talk = first_day()
+  talk.hear("", day(1))
+  expect talk.heard().contains("Did you move?")
+  expect talk.tell(["some"]).contains("Your sign for tomorrow")
+  expect talk.book.log[2].event == :report(:partway) and talk.book.log[2].date == day(1)
+}
+
+test "arriving asks for the next hope" {
+  var talk = first_day()
+  _ = talk.return_after(1, ["yes", ""])
+  answer = talk.return_after(1, ["yes"])
+  expect answer.contains("You've arrived") and answer.contains("Where do you hope")
+}
