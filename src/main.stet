@@ -5,15 +5,23 @@ import time { Date }
 import zone
 import ./page { Page }
 import ./shelf
+import ./story
 import ./talk { Talk }
 
 // A journal that treats an ambition as a hitchhiker's sign. Visit once a day.
 data Options {
   journal: cli.File?,  // the journal's folder, in place of ~/.local/share/hitch
   today: Date?,        // the date to use in place of the clock's, as in 2027-01-09
+  view: View?,
 }
 
-Options is cli.Cli { journal as "--journal FOLDER", today as "--today DATE" }
+// These print one page and change nothing, so they don't wait for a conversation to end.
+type View =
+  | story  // retell the weeks so far
+
+Options is cli.Cli {
+  journal as "--journal FOLDER", today as "--today DATE", view as "COMMAND"
+}
 
 // This is read again for each line, since a terminal may be left open overnight.
 fn Options.date(self) -> Date {
@@ -48,7 +56,14 @@ fn visit(folder: Path, options: Options) {
 
 fn run(options: Options) {
   folder = if options.journal is some(named) { named.path() } else { shelf.usual_folder() }
-  visit(folder, options)
+  view = options.view else return visit(folder, options)
+  book = shelf.load(folder)
+  var said = Page.new()
+  match view {
+    :story => story.tell(book, options.date(), edit said)
+  }
+
+  print(said)
 }
 
 fn main() -> u8 {

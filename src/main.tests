@@ -86,3 +86,11 @@ test "whatever fails, the journal can be read and has what was confirmed" with s
     if first.stdout.contains("as stop 2") { expect second.stdout.contains("WRITE A PAGE") }
   })
 }
+
+test "the story can be read while a conversation is open" with scenarios {
+  with_tool(() => {
+    _ = run_command(monday, input: first_visit)
+    type_and_wait(start_command("--journal j --today 2027-01-05"), "yes\n", "is behind you")
+    expect run_command("{monday} story").stdout.contains("In all: 1 ride.")
+  })
+}

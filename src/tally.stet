@@ -16,3 +16,17 @@ pub fn Tally.of(entries: [Entry]) -> Tally {
 }
 
 pub fn Tally.tries(self) -> Int { @rides + @partways + @stalls }
+
+pub fn Tally.in_words(self) -> Text {
+  var parts = List<Text>()
+  if @rides > 0 { parts.push(@rides.with_noun("ride", "rides")) }
+  if @partways > 0 {
+    parts.push(@partways.with_noun("stretch on foot", "stretches on foot"))
+  }
+
+  if @stalls > 0 { parts.push(@stalls.with_noun("wait", "waits")) }
+  if parts.is_empty() { "nothing reported" } else { parts.join(", ") }
+}
+
+expect Tally { rides: 2, partways: 1, stalls: 3 }.in_words()
+  == "2 rides, 1 stretch on foot, 3 waits"
