@@ -7,6 +7,7 @@ import ./page { Page }
 import ./shelf
 import ./story
 import ./talk { Talk }
+import ./views
 
 // A journal that treats an ambition as a hitchhiker's sign. Visit once a day.
 data Options {
@@ -17,6 +18,8 @@ data Options {
 
 // These print one page and change nothing, so they don't wait for a conversation to end.
 type View =
+  | map    // show every stop
+  | pace   // show what the journal has learned about you
   | story  // retell the weeks so far
 
 Options is cli.Cli {
@@ -60,6 +63,8 @@ fn run(options: Options) {
   book = shelf.load(folder)
   var said = Page.new()
   match view {
+    :map => views.map(book, edit said)
+    :pace => views.habits(book, edit said)
     :story => story.tell(book, options.date(), edit said)
   }
 
