@@ -37,7 +37,7 @@ fn print(said: Page) {
 
 fn visit(folder: Path, options: Options) {
   _lock = shelf.reserve(folder)
-  var saved = shelf.load(folder), input = io.stdin(), is_over = false
+  var saved = shelf.load(folder), input = io.stdin()
   var conversation = Talk.begin(saved, options.date())
   loop {
     // Saving comes first, so that the writer is never told of a change that could still be lost.
@@ -47,12 +47,11 @@ fn visit(folder: Path, options: Options) {
     }
 
     print(conversation.take_page())
-    if is_over { return }
+    if conversation.is_over { return }
     if input.read_line() is some(line) {
       conversation.hear(line.utf8_lossy(), options.date())
     } else {
       conversation.end()
-      is_over = true
     }
   }
 }

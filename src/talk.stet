@@ -1,11 +1,15 @@
 // One visit's conversation with the fellow traveler. It takes lines and dates, and uses no ports.
+part commands
+
 import time { Date }
 import ./journal { Journal, Outcome }
 import ./pace { Pace }
 import ./page { Page }
-import ./reply
+import ./reply { Verb }
 import ./roads { StopId }
 import ./step { Distance, Kind, Step, tidy }
+import ./story
+import ./views
 
 // Why the writer is being asked to write a step.
 type Purpose = hope | nearer(StopId)
@@ -19,9 +23,11 @@ type Question =
 
 pub type Talk {
   pub readonly book: Journal,
+  pub readonly is_over: Bool = false,
   today: Date,
   question: Question = :nothing,
-  passed_on: Date? = none,  // the day when the writer chose not to report
+  passed_on: Date? = none,                        // the day when the writer chose not to report
+  earlier: Deque<(Journal, Question)> = Deque(),  // what undo goes back to, oldest first
   said: Page = Page.new(),
 }
 
@@ -36,7 +42,12 @@ pub fn Talk.begin(take book: Journal, today: Date) -> Talk {
 
 pub fn Talk.hear(edit self, typed: Str, today: Date) {
   @today = today
-  @answer(tidy(typed))
+  line = tidy(typed)
+  verb = reply.verb_of(line)
+  book = @book
+  question = @question
+  if verb is some(given) { @obey(given) } else { @answer(line) }
+  if verb != :undo and @book != book { @remember(book, question) }
   @ask()
 }
 
@@ -48,6 +59,7 @@ pub fn Talk.end(edit self) {
 
   @settle()
   @said.say("See you down the road.")
+  (@question, @is_over) = (:nothing, true)
 }
 
 // Returns what has been said since the last call.
@@ -58,7 +70,7 @@ fn Talk.greet(edit self) {
   if @book.log.is_empty() {
     @said.say(
       "A fellow traveler sets down a pack beside you, and hands you a marker and a piece of "
-        + "cardboard."
+        + "cardboard. You can say help or quit at any time."
     )
   }
 
@@ -69,7 +81,7 @@ fn Talk.greet(edit self) {
 
 fn Talk.ask(edit self) {
   match @question {
-    :nothing => {}
+    :nothing => if not @is_over { @said.say("(map, story, help or quit)") }
     :moved => @said.say(
       "Did you move? Say yes if you got there, some for part of the way, or no. Press Enter if "
         + "you'd rather not say."
@@ -128,7 +140,7 @@ fn Talk.answer_moved(edit self, line: Str) {
     if @book.due(@today) is some(id) { return @report(id, outcome) }
     @said.say("There's no sign to report on until tomorrow.")
   } else if not reply.is_pass(line) {
-    @said.say("I didn't catch that.")
+    @said.say("I didn't catch that. Say help to see what I understand.")
   } else if @question is :moved {
     @passed_on = @today
     @said.say("Then we'll just watch the road. Nothing is written down, and the sign stays up.")

@@ -128,3 +128,37 @@ test "arriving asks for the next hope" {
   answer = talk.return_after(1, ["yes"])
   expect answer.contains("You've arrived") and answer.contains("Where do you hope")
 }
+
+test "looking at a page changes nothing, and the question is asked again" {
+  var talk = first_day()
+  _ = talk.return_after(1, [])
+  (command, heading) = each(
+    ("sign", "WRITE A PAGE"),
+    ("map", "[>] 2. Write a page"),
+    ("story", "THE ROAD SO FAR"),
+    ("pace", "I don't know your pace yet"),
+    ("help", "leave for today"),
+  )
+  answer = talk.tell([command])
+  expect answer.contains(heading) and answer.contains("Did you move?")
+  expect talk.book == first_day().book
+}
+
+test "quitting asks nothing more" {
+  var talk = first_day()
+  expect talk.return_after(1, ["quit"]) == "See you down the road." and talk.is_over
+}
+
+test "a report that was a slip can be taken back" {
+  var talk = first_day()
+  _ = talk.return_after(1, ["no", "Write a line", "1", "1"])
+  expect talk.tell(["undo"]).contains("What's a stop") and talk.book.roads.stops.size == 2
+  expect talk.tell(["undo"]).contains("Did you move?") and talk.book == first_day().book
+  expect talk.tell(["undo"]).contains("nothing to take back")
+}
+
+test "undo in the middle of a step takes back only that step" {
+  var talk = first_day()
+  expect talk.return_after(1, ["no", "Wrte a lin", "undo"]).contains("What's a stop")
+  expect talk.book.log.count(entry => entry.is_report()) == 1
+}
