@@ -6,14 +6,70 @@ const changes_to_remember = 20
 
 fn Talk.obey(edit self, verb: Verb) {
   match verb {
+    :hope => @question = :words(:hope)
     :sign => @show_sign()
     :map => views.map(@book, edit @said)
     :story => story.tell(@book, @today, edit @said)
     :pace => views.habits(@book, edit @said)
     :undo => @undo()
-    :help => @said.list(Verb.all.map(each => "{each.name.pad_end(10)} {each.purpose}"))
+    :help => @help()
     :quit => @end()
   }
+}
+
+fn Talk.help(edit self) {
+  @said.say("Answer my question, or say one of these at any time:")
+  @said.list(Verb.all.map(verb => "  {verb.name.pad_end(10)} {verb.purpose}"))
+  @said.say("These are about stop N on the map. Leave N out for the one we're talking about.")
+  @said.list(Action.all.map(action => "  {"{action.name} N".pad_end(10)} {action.purpose}"))
+}
+
+fn Talk.act(edit self, action: Action, number: Int?) {
+  id = @stop_meant(number) else return @said.say("Which stop? Say map to see their numbers.")
+  if not @book.roads.is_ahead(id) { return @said.say("{@quoted(id)} is already behind you.") }
+
+  match action {
+    :nearer => @question = :words(:nearer(id))
+
+    // Another road to a destination is just another stop on the way to it.
+    :road if @book.roads.stops[id].toward is none => @question = :words(:nearer(id))
+    :road => @question = :words(:detour(id))
+    :reword => @question = :words(:reword(id))
+    :did => @report(id, :ride)
+    :pick => @pick(id)
+    :drop => {
+      @book.drop(id, @today)
+      @said.say("{@quoted(id)} is let go, with any stops that were still to come on the way to it.")
+      @move_on()
+    }
+  }
+}
+
+// The writer counts stops from 1.
+fn Talk.stop_meant(self, number: Int?) -> StopId? {
+  if number is some(given) {
+    return if 1 <= given <= @book.roads.stops.size { given - 1 } else { none }
+  }
+
+  match @question.restarted() {
+    :words(:nearer(id) | :detour(id) | :reword(id)) => id
+    :words(:hope) => none
+    else => @book.sign?.stop
+  }
+}
+
+fn Talk.pick(edit self, id: StopId) {
+  if not @book.roads.is_clear(id) {
+    return @said.say("There's an unfinished stop before {@quoted(id)}. Say map to see it.")
+  }
+
+  if not @book.can_offer(id) {
+    return @said.say("{@quoted(id)} has stood by the road twice. Reword it, and it can go back up.")
+  }
+
+  @book.hold(id, @today)
+  @show_sign()
+  @settle()
 }
 
 fn Talk.remember(edit self, take book: Journal, question: Question) {

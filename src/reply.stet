@@ -3,6 +3,7 @@ import ./journal { Outcome }
 import ./step { Distance, Kind, key_of }
 
 pub table Verb | purpose: Str {
+  hope         | "write a new destination"
   sign         | "show the sign"
   map          | "show every stop, with its number"
   story        | "retell the weeks so far"
@@ -12,12 +13,36 @@ pub table Verb | purpose: Str {
   quit         | "leave for today"
 }
 
-// A command is one word alone, so "map out the plot" can still be a step.
-pub fn verb_of(line: Str) -> Verb? {
-  if line == "?" { return :help }
+// The commands that act on one stop.
+pub table Action | purpose: Str {
+  nearer         | "write a nearer stop on the way to it"
+  road           | "drop it, and take another road"
+  reword         | "give it new words"
+  did            | "report that you got there"
+  pick           | "put it on the sign"
+  drop           | "let it go, with the stops that lead to it"
+}
+
+// Without a number, an action is about the stop that's being talked about.
+pub type Command = general(Verb) | on_stop(Action, number: Int?)
+
+// A command is one word and perhaps a number, so "map out the plot" can still be a step.
+pub fn command_of(line: Str) -> Command? {
+  if line == "?" { return :general(:help) }
+  (start, last_word) = line.cut_last(' ')
+  if last_word?.to_int() is some(number) { return :on_stop(try action_of(start), number) }
+  if action_of(line) is some(action) { return :on_stop(action, none) }
   match key_of(line) {
-    "bye" | "exit" | "q" => :quit
-    word => Verb.from_name(word)
+    "bye" | "exit" | "q" => :general(:quit)
+    word => :general(try Verb.from_name(word))
+  }
+}
+
+fn action_of(words: Str) -> Action? {
+  match key_of(words) {
+    "nearerstop" | "anearerstop" => :nearer
+    "anotherroad" => :road
+    word => Action.from_name(word)
   }
 }
 
@@ -52,4 +77,6 @@ expect outcome_of(each("", "skip", "no idea")) is none
 expect distance_of(each("2", "Hour", "about an hour")) == :hour
 expect distance_of(each("0", "5", "-1", "")) is none
 expect kind_of(each("3", "ask", "asking someone")) == :ask
-expect verb_of("Map") == :map and verb_of("map out the plot") is none
+expect command_of("Map") == :general(:map) and command_of("drop 3") == :on_stop(:drop, 3)
+expect command_of("Another road.") == :on_stop(:road, none)
+expect command_of(each("map out the plot", "drop off the form", "Read chapter 3", "3")) is none

@@ -5,14 +5,14 @@ import time { Date }
 import ./journal { Journal, Outcome }
 import ./pace { Pace }
 import ./page { Page }
-import ./reply { Verb }
+import ./reply { Action, Verb }
 import ./roads { StopId }
 import ./step { Distance, Kind, Step, tidy }
 import ./story
 import ./views
 
 // Why the writer is being asked to write a step.
-type Purpose = hope | nearer(StopId)
+type Purpose = hope | nearer(StopId) | detour(StopId) | reword(StopId)
 
 type Question =
   | nothing
@@ -43,11 +43,16 @@ pub fn Talk.begin(take book: Journal, today: Date) -> Talk {
 pub fn Talk.hear(edit self, typed: Str, today: Date) {
   @today = today
   line = tidy(typed)
-  verb = reply.verb_of(line)
+  command = reply.command_of(line)
   book = @book
   question = @question
-  if verb is some(given) { @obey(given) } else { @answer(line) }
-  if verb != :undo and @book != book { @remember(book, question) }
+  match command {
+    some(:general(verb)) => @obey(verb)
+    some(:on_stop(action, number)) => @act(action, number)
+    none => @answer(line)
+  }
+
+  if command != :general(:undo) and @book != book { @remember(book, question) }
   @ask()
 }
 
@@ -87,9 +92,18 @@ fn Talk.ask(edit self) {
         + "you'd rather not say."
     )
     :words(:hope) => @said.say("Where do you hope to get to? It can be as far off as you like.")
-    :words(:nearer(id)) => @said.say(
-      "What's a stop on the way to {@quoted(id)}? {@advice()} Write it, or press Enter to leave it."
-    )
+    :words(:nearer(id)) => {
+      @said.say("What's a stop on the way to {@quoted(id)}? {@advice()}")
+      @said.say(
+        if @book.roads.stops[id].toward is none {
+          "(Write it, or say did if you've arrived. Enter leaves it.)"
+        } else {
+          "(Write it, or say road for another road, or reword. Enter leaves it.)"
+        }
+      )
+    }
+    :words(:detour(id)) => @said.say("What could you do in place of {@quoted(id)}? {@advice()}")
+    :words(:reword(id)) => @said.say("What should {@quoted(id)} say now?")
     :distance(_, _) => @menu("How long would that take?", Distance.all.map(each => each.label))
     :kind(_, _, _) => @menu(
       "What kind of step is it? Press Enter if it's none of these.",
@@ -208,6 +222,10 @@ fn Talk.answer_words(edit self, purpose: Purpose, line: Str) {
     return @said.say("Those words have stood by the road twice already. Try different ones.")
   }
 
+  if purpose is :reword(id) and @book.roads.stops[id].toward is none {
+    return @write(purpose, Step { ..@book.step(id), words: line })
+  }
+
   @question = :distance(purpose, line)
 }
 
@@ -221,6 +239,16 @@ fn Talk.write(edit self, purpose: Purpose, written: Step) {
     :nearer(toward) => {
       id = @book.add_nearer(toward, written, @today)
       @said.say("That's on the map as stop {id + 1}.")
+      @move_on()
+    }
+    :detour(around) => {
+      id = @book.add_detour(around, written, @today)
+      @said.say("Another road it is. That's on the map as stop {id + 1}.")
+      @move_on()
+    }
+    :reword(id) => {
+      @book.reword(id, written, @today)
+      @said.say("Stop {id + 1} now reads {@quoted(id)}.")
       @move_on()
     }
   }

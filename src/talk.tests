@@ -162,3 +162,52 @@ test "undo in the middle of a step takes back only that step" {
   expect talk.return_after(1, ["no", "Wrte a lin", "undo"]).contains("What's a stop")
   expect talk.book.log.count(entry => entry.is_report()) == 1
 }
+
+test "after a stall, the writer can take another road" {
+  var talk = first_day()
+  expect talk.return_after(1, ["no"]).contains("say road for another road")
+  _ = talk.tell(["another road", "Tell Jo the plot", "1", "3"])
+  expect talk.sign_words() == "Tell Jo the plot"
+  expect talk.book.roads.stops[1].status == :dropped and talk.book.roads.stops[2].toward == 0
+}
+
+test "another road to a destination keeps the destination" {
+  var talk = first_day()
+  _ = talk.tell(["road 1", "Join a class", "2", "2"])
+  expect talk.book.roads.is_ahead(0) and talk.book.roads.stops[2].toward == 0
+}
+
+test "a step that stalled twice goes back up only in new words" {
+  var talk = first_day()
+  _ = talk.return_after(1, ["no", ""])
+  expect talk.return_after(1, ["no", "pick"]).contains("Reword it")
+  expect talk.tell(["reword", "WRITE A PAGE"]).contains("Try different ones")
+  _ = talk.tell(["Write a bad page", "1", "1"])
+  expect talk.sign_words() == "Write a bad page"
+}
+
+test "dropping a destination moves the sign to one that's still wanted" {
+  var talk = first_day()
+  _ = talk.tell(["hope", "See Kyoto", "Price a ticket", "1", "5", "drop 1"])
+  expect talk.sign_words() == "Price a ticket"
+  expect talk.tell([each("pick 2", "did 2", "nearer 1")]).contains("already behind you")
+}
+
+test "the writer can pick any stop that has nothing before it" {
+  var talk = first_day()
+  expect talk.tell(["pick 1"]).contains("unfinished stop before")
+  _ = talk.tell(["nearer 1", "Join a class", "4", "2", "pick 3"])
+  expect talk.sign_words() == "Join a class"
+}
+
+test "a ride that wasn't on the sign counts once, and the sign is still asked about" {
+  var talk = first_day()
+  _ = talk.tell(["nearer 1", "Join a class", "2", "2"])
+  expect talk.return_after(1, ["did 3", "did 3"]).contains("Did you move?")
+  expect talk.tell(["story"]).contains("In all: 1 ride.")
+}
+
+test "a number that isn't on the map is refused" {
+  var talk = first_day()
+  expect talk.tell([each("drop 0", "drop 3", "drop -9223372036854775808")]).contains("Which stop?")
+}
