@@ -67,7 +67,8 @@ pub fn Pace.aim(self) -> Distance {
   match last.event {
     :report(:stall) => {
       nearer = tried.nearer() else return tried
-      if @stride() is some(usual) and nearer.is_beyond(usual) { usual } else { nearer }
+      usual = @stride() else Distance.hour
+      if nearer.is_beyond(usual) { usual } else { nearer }
     }
     :report(:ride) => {
       farther = tried.farther() else return tried

@@ -40,6 +40,12 @@ test "each ride aims farther, and a stall aims nearer" {
   expect chosen_distance(book) == :hour
 }
 
+test "someone who has had no ride yet isn't asked for more than an hour" {
+  var book = hopeful()
+  book.live(1, :longer, :make, :stall)
+  expect chosen_distance(book) == :hour
+}
+
 test "a size that keeps stalling is left alone, until those stalls are long past" {
   var book = hopeful()
   book.live(2, :day, :make, :stall)

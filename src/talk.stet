@@ -86,9 +86,12 @@ fn Talk.greet(edit self) {
 
 fn Talk.ask(edit self) {
   match @question {
-    :nothing => if not @is_over { @said.say("(map, story, help or quit)") }
+    :nothing => if not @is_over {
+      if @book.sign is none { @show_sign() }
+      @said.say("(map, story, help or quit)")
+    }
     :moved => @said.say(
-      "Did you move? Say yes if you got there, some for part of the way, or no. Press Enter if "
+      "Did you get there? Say yes, some if you moved part of the way, or no. Press Enter if "
         + "you'd rather not say."
     )
     :words(:hope) => @said.say("Where do you hope to get to? It can be as far off as you like.")
@@ -98,7 +101,7 @@ fn Talk.ask(edit self) {
         if @book.roads.stops[id].toward is none {
           "(Write it, or say did if you've arrived. Enter leaves it.)"
         } else {
-          "(Write it, or say road for another road, or reword. Enter leaves it.)"
+          "(Write it, or say road for another road, reword or did. Enter leaves it.)"
         }
       )
     }
@@ -114,9 +117,9 @@ fn Talk.ask(edit self) {
 
 fn Talk.advice(self) -> Text {
   learned = Pace.of(@book.log)
-  size = "Try for {learned.aim().label}"
+  size = "Look for one that takes {learned.aim().label}"
   kind = learned.best_kind() else return "{size}."
-  "{size}, and maybe {kind.label}, which gets you rides."
+  "{size}. Lately, {kind.label} gets you rides."
 }
 
 fn Talk.menu(edit self, question: Str, choices: [Str]) {
@@ -152,7 +155,7 @@ fn Talk.answer(edit self, line: Str) {
 fn Talk.answer_moved(edit self, line: Str) {
   if reply.outcome_of(line) is some(outcome) {
     if @book.due(@today) is some(id) { return @report(id, outcome) }
-    @said.say("There's no sign to report on until tomorrow.")
+    @said.say("There's nothing to ask about until tomorrow. If you've finished a stop, say did.")
   } else if not reply.is_pass(line) {
     @said.say("I didn't catch that. Say help to see what I understand.")
   } else if @question is :moved {

@@ -68,19 +68,21 @@ fn Talk.return_after(edit self, days: Int, lines: [Str]) -> Text {
 test "the next day's visit asks about the sign" {
   var talk = first_day()
   opening = talk.return_after(1, [])
-  expect opening.contains("Your sign from 4 January 2027") and opening.contains("Did you move?")
+  expect opening.contains("Your sign from 4 January 2027")
+    and opening.contains("Did you get there?")
 }
 
 test "a stall asks for a nearer stop, and its ride aims farther again" {
   var talk = first_day()
   expect talk.return_after(1, ["no"])
-    .contains(`on the way to "Write a page"? Try for a few minutes`)
+    .contains(`on the way to "Write a page"? Look for one that takes a few minutes`)
   _ = talk.tell(["Write a line", "1", "1"])
   expect talk.sign_words() == "Write a line"
   _ = talk.return_after(1, ["yes"])
   expect talk.sign_words() == "Write a page"
-  expect talk.return_after(1, ["yes"])
-    .contains(`on the way to "Write a novel"? Try for most of a day, and maybe making something`)
+  expect talk.return_after(1, ["yes"]).contains(
+    `on the way to "Write a novel"? Look for one that takes most of a day. Lately, making something`
+  )
 }
 
 test "a step that stalled twice isn't offered again, and can't be written again" {
@@ -103,7 +105,7 @@ test "a sign can't stall on the day it's written" {
 test "silence changes nothing, however long it lasts" {
   var talk = first_day()
   expect talk.return_after(each(3, 4000), []).contains("nothing to make up")
-  expect not talk.tell([each("", "skip")]).contains("Did you move?")
+  expect not talk.tell([each("", "skip")]).contains("Did you get there?")
   talk.end()
   expect talk.book == first_day().book
 }
@@ -117,7 +119,7 @@ test "one no after a long silence is one stall" {
 test "a terminal that's left open overnight takes the next day's report" {
   var talk = first_day()
   talk.hear("", day(1))
-  expect talk.heard().contains("Did you move?")
+  expect talk.heard().contains("Did you get there?")
   expect talk.tell(["some"]).contains("Your sign for tomorrow")
   expect talk.book.log[2].event == :report(:partway) and talk.book.log[2].date == day(1)
 }
@@ -140,7 +142,7 @@ test "looking at a page changes nothing, and the question is asked again" {
     ("help", "leave for today"),
   )
   answer = talk.tell([command])
-  expect answer.contains(heading) and answer.contains("Did you move?")
+  expect answer.contains(heading) and answer.contains("Did you get there?")
   expect talk.book == first_day().book
 }
 
@@ -153,7 +155,7 @@ test "a report that was a slip can be taken back" {
   var talk = first_day()
   _ = talk.return_after(1, ["no", "Write a line", "1", "1"])
   expect talk.tell(["undo"]).contains("What's a stop") and talk.book.roads.stops.size == 2
-  expect talk.tell(["undo"]).contains("Did you move?") and talk.book == first_day().book
+  expect talk.tell(["undo"]).contains("Did you get there?") and talk.book == first_day().book
   expect talk.tell(["undo"]).contains("nothing to take back")
 }
 
@@ -203,11 +205,19 @@ test "the writer can pick any stop that has nothing before it" {
 test "a ride that wasn't on the sign counts once, and the sign is still asked about" {
   var talk = first_day()
   _ = talk.tell(["nearer 1", "Join a class", "2", "2"])
-  expect talk.return_after(1, ["did 3", "did 3"]).contains("Did you move?")
+  expect talk.return_after(1, ["did 3", "did 3"]).contains("Did you get there?")
   expect talk.tell(["story"]).contains("In all: 1 ride.")
 }
 
 test "a number that isn't on the map is refused" {
   var talk = first_day()
   expect talk.tell([each("drop 0", "drop 3", "drop -9223372036854775808")]).contains("Which stop?")
+}
+
+test "a hope that stalled twice can be written again, but stays off the sign" {
+  var talk = Talk.begin(Journal.new(), day(0))
+  _ = talk.tell(["Write a novel", ""])
+  _ = talk.return_after(1, ["no", ""])
+  expect talk.return_after(1, ["no", "drop", "Write a novel", ""]).contains("There's no sign up")
+  expect talk.book.roads.is_ahead(1)
 }
