@@ -1,3 +1,5 @@
+import json
+import random
 import ./helpers { day }
 
 // Returns what has been said as one line, so that tests needn't know where it wraps.
@@ -220,4 +222,45 @@ test "a hope that stalled twice can be written again, but stays off the sign" {
   _ = talk.return_after(1, ["no", ""])
   expect talk.return_after(1, ["no", "drop", "Write a novel", ""]).contains("There's no sign up")
   expect talk.book.roads.is_ahead(1)
+}
+
+const any_lines: [Str] = [
+  "",
+  "yes",
+  "no",
+  "some",
+  "1",
+  "2",
+  "4",
+  "Go north",
+  "Go south",
+  "hope",
+  "nearer",
+  "road",
+  "reword",
+  "did",
+  "pick",
+  "drop",
+  "drop 2",
+  "did 1",
+  "road 3",
+  "pick 2",
+  "undo",
+  "undo",
+  "map",
+  "story",
+  "pace",
+  "sign",
+  "\u{1b}[2J",
+]
+
+test "any lines on any days leave a journal that reads back" (seed: u32, stray: Text) {
+  var rng = random.new(seed), talk = Talk.begin(Journal.new(), day(0))
+  for _ in 0..100 {
+    line = if rng.below(20) == 0 { stray[..] } else { any_lines[rng.below(any_lines.size)] }
+    talk.hear(line, day(rng.below(10)))
+    expect talk.take_page().lines.all(row => not row.char_list().any(c => c.is_unsafe_to_print()))
+  }
+
+  expect json.decode_saved<Journal>(json.encode(talk.book)) == talk.book
 }
