@@ -67,7 +67,7 @@ pub fn Journal.due(self, today: Date) -> StopId? {
 
 // Every suggestion goes through here.
 pub fn Journal.hold(edit self, id: StopId, today: Date) {
-  require @can_offer(id)
+  proved require @can_offer(id)
   claim @sign == Sign { stop: id, written: today }
 
   @sign = Sign { stop: id, written: today }

@@ -250,6 +250,7 @@ fn Talk.write(edit self, purpose: Purpose, written: Step) {
       @move_on()
     }
     :reword(id) => {
+      // allow(slow-guard): it reads one line of words, once.
       @book.reword(id, written, @today)
       @said.say("Stop {id + 1} now reads {@quoted(id)}.")
       @move_on()
