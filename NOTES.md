@@ -13,4 +13,27 @@
 3. A step that stalled twice is never put on my sign again in the same words.
 4. My road story counts exactly the steps that I reported.
 5. A day when I said nothing is never counted or described as a failure.
-6. Once the journal has answered me, what I told it is saved.
+6. Once the journal has confirmed a step or a report, it's saved.
+
+## Other rules
+- Days follow the local calendar, and weeks begin on Monday.
+- A sign can't get a "no" or a "some" on the day it was written. `did` works at any time.
+- A "no" after a long absence is one stall, and every report is dated the day it's made.
+- A quiet day is one with no entry, between the first entry and yesterday.
+- A stall counts against the words, on any stop. A single stall is forgotten once that stop is
+  reached, so a daily habit can keep its words.
+- Retired words are refused for a new step. They can name a new hope, which stays off the sign.
+- A stop whose words are retired stays on the map. The traveler asks for a way toward it after a ride
+  that leads there, or when there's nothing else to offer.
+- Stops that lead to the same stop can be done in any order. Use `nearer` to put one before another.
+- Reaching or dropping a stop closes the unfinished stops before it. They aren't counted as rides.
+- `road` on a destination adds a stop toward it, and doesn't drop it.
+- The sign stays up until it gets a ride or a "no", another is picked, or it's no longer next on a
+  wanted road. Writing a step on another road doesn't replace it.
+- The next sign is chosen from the last 30 reports, by how often each size and kind got a ride. It
+  leans a size farther after a ride, unless that size keeps stalling, and nearer after a stall. A tie
+  goes to the newest stop.
+- A line that's only a command, or only yes or no, is never taken as the words of a step.
+- `undo` goes back up to 20 changes, within one visit.
+- One conversation can be open on a journal at a time. A second exits with 1, as does a journal that
+  can't be read or saved. A wrong option exits with 2.
