@@ -178,5 +178,7 @@ pub proof fn sign_is_on_a_wanted_open_road(journal: Journal, sign: Sign, other: 
   }
 
   roads.ahead_is_wanted(journal.roads, sign.stop)
+
+  // The code looks only at the stops just before the sign's. This extends that to the whole road.
   if journal.roads.is_ahead(other) { roads.nothing_before_clear(journal.roads, other, sign.stop) }
 }

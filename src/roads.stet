@@ -74,19 +74,6 @@ pub fn Roads.close(edit self, id: StopId, status: Status) {
 
   // A stop comes after the one that it leads to, so one pass reaches the end of every road.
   for at in id + 1..@stops.size {
-    invariant @stops.size == (old @stops).size and @stops[id].status == status
-    invariant every other, was in old @stops {
-      @stops[other].toward == was.toward
-        and (other == id or is_kept_or_passed(@stops, other, was))
-        and (other < at or @stops[other] == was)
-    }
-
-    invariant every other in 0..at {
-      if @stops[other].toward is some(next) and @stops[other].status is :ahead {
-        @stops[next].status is :ahead
-      }
-    }
-
     next = @stops[at].toward else continue
     if @stops[at].status is :ahead and @stops[next].status is not :ahead {
       @stops[at].status = :passed

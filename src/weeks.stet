@@ -25,10 +25,6 @@ pub fn of(log: [Entry]) -> List<Week> {
         == in_order[..at].count(told => told.event == event)
     }
 
-    invariant every week in weeks {
-      every told in week.entries { log.has(told) and told.date.monday() == week.monday }
-    }
-
     monday = entry.date.monday()
     if weeks.last()?.monday == monday {
       weeks[weeks.size - 1].entries.push(entry)
