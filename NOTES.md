@@ -18,6 +18,8 @@
 ## Other rules
 - Days follow the local calendar, and weeks begin on Monday.
 - A sign can't get a "no" or a "some" on the day it was written. `did` works at any time.
+- `reword` or `pick` on the sign's own stop writes the sign anew, even in the same words. So it isn't
+  asked about until the next day.
 - A "no" after a long absence is one stall, and every report is dated the day it's made.
 - A quiet day is one with no entry, between the first entry and yesterday.
 - A stall counts against the words, on any stop. A single stall is forgotten once that stop is

@@ -47,6 +47,9 @@ pub type Journal {
       and @worn_out == old @worn_out
   }
 
+  // Other changes can take the sign down, but can't alter it. These three have claims of their own.
+  claim every method except [hold, reword, report] { @sign is none or same_sign(old self, self) }
+
 pub Journal is Json { is_saved = true }
 
 pub fn Journal.new() -> Journal { Journal {} }
@@ -69,6 +72,7 @@ pub fn Journal.due(self, today: Date) -> StopId? {
 pub fn Journal.hold(edit self, id: StopId, today: Date) {
   proved require @can_offer(id)
   claim @sign == Sign { stop: id, written: today }
+  claim @due(today) is none
 
   @sign = Sign { stop: id, written: today }
 }
@@ -91,10 +95,15 @@ pub fn Journal.add_detour(edit self, around: StopId, step: Step, today: Date) ->
   @add(step, @roads.stops[around].toward, :detour, today)
 }
 
+// Rewording the stop on the sign writes the sign anew, so that the new words get their day.
 pub fn Journal.reword(edit self, id: StopId, step: Step, today: Date) {
   require @roads.is_ahead(id), not @is_worn_out(step.words)
+  claim @step(id) == step
+  claim @sign == if (old @sign)?.stop == id { Sign { stop: id, written: today } } else { old @sign }
+  claim asks_nothing_new(old self, self, today)
 
   @roads.reword(id, step)
+  if @sign?.stop == id { @sign = Sign { stop: id, written: today } }
   @log.push(Entry { date: today, event: :reworded, stop: id, step })
 }
 
@@ -114,6 +123,12 @@ pub fn Journal.report(edit self, id: StopId, outcome: Outcome, today: Date) {
   spec taken = old @step(id)
   claim @log == old @log + [Entry { date: today, event: :report(outcome), stop: id, step: taken }]
   claim (@roads.stops[id].status is :reached) == (outcome is :ride)
+  claim asks_nothing_new(old self, self, today)
+
+  // Only a sign from another day gets a "no" or a "some", and then there's no more to ask today.
+  claim if outcome is not :ride {
+    old @sign is some(held) and held.stop == id and held.written != today and @due(today) is none
+  }
 
   // A stall wears the words out if they stalled before, unless that step got its ride in the end.
   claim if outcome is :stall {
@@ -168,6 +183,18 @@ fn Journal.add(edit self, step: Step, toward: StopId?, event: Event, today: Date
 
 fn if_still_clear(sign: Sign?, map: Roads) -> Sign? {
   if sign is some(held) and map.is_clear(held.stop) { sign } else { none }
+}
+
+// Both journals have a sign up, with the same stop, date and step.
+spec fn same_sign(was: Journal, now: Journal) -> Bool {
+  now.sign is some(held)
+    and was.sign == held
+    and now.roads.stops[held.stop].step == was.roads.stops[held.stop].step
+}
+
+// The writer is asked about a sign only as it stood before today's change.
+spec fn asks_nothing_new(was: Journal, now: Journal, today: Date) -> Bool {
+  if now.sign is some(held) { held.written == today or same_sign(was, now) } else { true }
 }
 
 pub proof fn sign_is_on_a_wanted_open_road(journal: Journal, sign: Sign, other: StopId) {

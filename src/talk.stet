@@ -253,6 +253,7 @@ fn Talk.write(edit self, purpose: Purpose, written: Step) {
       // allow(slow-guard): it reads one line of words, once.
       @book.reword(id, written, @today)
       @said.say("Stop {id + 1} now reads {@quoted(id)}.")
+      if @book.sign?.stop == id { @show_sign() }
       @move_on()
     }
   }

@@ -104,6 +104,29 @@ test "a sign can't stall on the day it's written" {
   expect talk.tell(["no"]).contains("until tomorrow") and talk.book == first_day().book
 }
 
+test "a sign can't stall on the day it's reworded" {
+  var talk = Talk.begin(Journal.new(), day(0))
+  _ = talk.tell(["Run a marathon", "Run 5k", "2", "4"])
+  answer = talk.return_after(1, ["reword", "Run 1k", "1", "4"])
+  expect answer.contains("Your sign for tomorrow: +------------+ | RUN 1K |")
+  expect not answer.contains("Did you get there?")
+  expect talk.tell([each("no", "some")]).contains("until tomorrow")
+  expect not talk.book.log.any(entry => entry.is_report())
+
+  expect not talk.return_after(1, ["no"]).contains("That's twice") and talk.book.can_offer(1)
+}
+
+test "a destination on the sign can't stall on the day it's reworded" {
+  var talk = Talk.begin(Journal.new(), day(0))
+  _ = talk.tell(["Run a marathon", ""])
+  expect talk.return_after(1, ["reword", "Run a mile", "no"]).contains("until tomorrow")
+}
+
+test "rewording another stop leaves the day's question" {
+  var talk = first_day()
+  expect talk.return_after(1, ["reword 1", "Write a novella"]).contains("Did you get there?")
+}
+
 test "silence changes nothing, however long it lasts" {
   var talk = first_day()
   expect talk.return_after(each(3, 4000), []).contains("nothing to make up")
