@@ -1,7 +1,7 @@
 // All that's kept between visits: the map, a log of what happened, and the sign that's being held.
 import json { Json }
 import time { Date }
-import ./roads { Roads, StopId, comes_before, leads_somewhere_wanted }
+import ./roads { Roads, StopId, comes_before, keeps_the_past, leads_somewhere_wanted }
 import ./step { Step, key_of }
 
 pub type Outcome =
@@ -34,6 +34,19 @@ pub type Journal {
   claim every entry in @log { 0 <= entry.stop < @roads.stops.size }
   claim if @sign is some(held) {
     @roads.is_clear(held.stop) and not @worn_out.has(@roads.stops[held.stop].step.key())
+  }
+
+  // The map agrees with what the writer said.
+  claim every entry in @log {
+    status = @roads.stops[entry.stop].status
+    (entry.event is not :report(:ride) or status is :reached)
+      and (entry.event is not :dropped or status is :dropped)
+  }
+
+  // A closed stop stays closed, and the log only grows.
+  claim every method { keeps_the_past(old @roads.stops, @roads.stops) }
+  claim every method {
+    (old @log).size <= @log.size and @log[..(old @log).size] == old @log
   }
 
   // Words that have worn out stay that way.
@@ -173,7 +186,7 @@ fn Journal.has_stalled(self, key: Str) -> Bool {
 }
 
 fn Journal.add(edit self, step: Step, toward: StopId?, event: Event, today: Date) -> StopId {
-  require event is not :report(_)
+  require event is :hope | :nearer | :detour
 
   id = @roads.add(step, toward)
   @log.push(Entry { date: today, event, stop: id, step })
@@ -208,4 +221,12 @@ pub proof fn sign_is_on_a_wanted_open_road(journal: Journal, sign: Sign, other: 
 
   // The code looks only at the stops just before the sign's. This extends that to the whole road.
   if journal.roads.is_ahead(other) { roads.nothing_before_clear(journal.roads, other, sign.stop) }
+}
+
+// Once the writer has dropped or reached a stop, the sign is never on it or on the way to it.
+pub proof fn sign_is_never_toward_a_closed_stop(journal: Journal, sign: Sign, entry: Entry) {
+  require journal.sign == sign, journal.log.has(entry), entry.event is :dropped | :report(:ride)
+  claim sign.stop != entry.stop and not comes_before(journal.roads.stops, sign.stop, entry.stop)
+
+  roads.only_ahead_after_ahead(journal.roads, sign.stop, entry.stop)
 }

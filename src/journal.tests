@@ -48,6 +48,17 @@ test "a saved journal whose sign skips ahead is refused" {
   expect json.try_decode<Journal>(saved.replace(`"sign":{"stop":1`, `"sign":{"stop":0`)) is none
 }
 
+test "a saved journal that reopens a dropped or reached stop is refused" {
+  var journal = sample()
+  status = each("dropped", "reached")
+  if status == "dropped" { journal.drop(1, day(1)) } else { journal.report(1, :ride, day(1)) }
+
+  saved = json.encode(journal)
+  reopened = saved.replace("\"status\":\"{status}\"", `"status":"ahead"`)
+  expect json.try_decode<Journal>(saved) == journal
+  expect json.try_decode<Journal>(reopened) is none
+}
+
 // Holds the stop up on one day, and reports on it the next.
 fn Journal.try_out(edit self, id: StopId, outcome: Outcome, on: Int) {
   @hold(id, day(on - 1))

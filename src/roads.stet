@@ -21,6 +21,8 @@ pub type Roads { pub readonly stops: List<Stop> = [] }
     }
   }
 
+  claim every method { keeps_the_past(old @stops, @stops) }
+
 pub Roads is Json
 
 pub fn Roads.new() -> Roads { Roads {} }
@@ -59,7 +61,7 @@ pub fn Roads.add(edit self, take step: Step, toward: StopId?) -> StopId {
 }
 
 pub fn Roads.reword(edit self, id: StopId, take step: Step) {
-  require @has(id)
+  require @is_ahead(id)
 
   @stops[id].step = step
 }
@@ -78,6 +80,13 @@ pub fn Roads.close(edit self, id: StopId, status: Status) {
     if @stops[at].status is :ahead and @stops[next].status is not :ahead {
       @stops[at].status = :passed
     }
+  }
+}
+
+// No stop has gone or leads somewhere else, and each one that was closed is just as it was.
+pub spec fn keeps_the_past(earlier: [Stop], now: [Stop]) -> Bool {
+  earlier.size <= now.size and every id, was in earlier {
+    now[id].toward == was.toward and (was.status is :ahead or now[id] == was)
   }
 }
 
@@ -116,6 +125,14 @@ pub proof fn ahead_is_wanted(roads: Roads, id: StopId) {
   decreases id
 
   if roads.stops[id].toward is some(next) { ahead_is_wanted(roads, next) }
+}
+
+pub proof fn only_ahead_after_ahead(roads: Roads, early: StopId, late: StopId) {
+  require roads.is_ahead(early)
+  claim if comes_before(roads.stops, early, late) { roads.is_ahead(late) }
+  decreases early
+
+  if roads.stops[early].toward is some(next) { only_ahead_after_ahead(roads, next, late) }
 }
 
 pub proof fn nothing_before_clear(roads: Roads, early: StopId, late: StopId) {
