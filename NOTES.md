@@ -24,6 +24,8 @@
 - A quiet day is one with no entry, between the first entry and yesterday.
 - A stall counts against the words, on any stop. A single stall is forgotten once that stop is
   reached, so a daily habit can keep its words.
+- Retired words are worked out from the log whenever the journal is read. A saved sign on such words
+  comes down, and the rest of the journal is kept.
 - Retired words are refused for a new step. They can name a new hope, which stays off the sign.
 - A stop whose words are retired stays on the map. The traveler asks for a way toward it after a ride
   that leads there, or when there's nothing else to offer.

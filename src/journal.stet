@@ -1,7 +1,10 @@
 // All that's kept between visits: the map, a log of what happened, and the sign that's being held.
+part saving
+
 import json { Json }
 import time { Date }
 import ./roads { Roads, StopId, comes_before, keeps_the_past, leads_somewhere_wanted }
+import ./stalls { stall_still_counts, stalled_twice }
 import ./step { Step, key_of }
 
 pub type Outcome =
@@ -43,6 +46,9 @@ pub type Journal {
       and (entry.event is not :dropped or status is :dropped)
   }
 
+  // The worn-out words are exactly those that the log says stalled twice.
+  claim every key: Text { @worn_out.has(key) == stalled_twice(@log, key) }
+
   // A closed stop stays closed, and the log only grows.
   claim every method { keeps_the_past(old @roads.stops, @roads.stops) }
   claim every method {
@@ -62,8 +68,6 @@ pub type Journal {
 
   // Other changes can take the sign down, but can't alter it. These three have claims of their own.
   claim every method except [hold, reword, report] { @sign is none or same_sign(old self, self) }
-
-pub Journal is Json { is_saved = true }
 
 pub fn Journal.new() -> Journal { Journal {} }
 
@@ -145,11 +149,7 @@ pub fn Journal.report(edit self, id: StopId, outcome: Outcome, today: Date) {
 
   // A stall wears the words out if they stalled before, unless that step got its ride in the end.
   claim if outcome is :stall {
-    @worn_out.has(taken.key()) == any entry in old @log {
-      entry.event is :report(:stall)
-        and entry.step.key() == taken.key()
-        and @roads.stops[entry.stop].status is not :reached
-    }
+    @worn_out.has(taken.key()) == stall_still_counts(old @log, taken.key())
   }
 
   // So whatever happened in between, no stop is offered after a second stall in the same words.
@@ -159,30 +159,15 @@ pub fn Journal.report(edit self, id: StopId, outcome: Outcome, today: Date) {
     }
   }
 
-  entry = Entry { date: today, event: :report(outcome), stop: id, step: @step(id) }
+  @log.push(Entry { date: today, event: :report(outcome), stop: id, step: @step(id) })
   match outcome {
     :ride => {
       @roads.close(id, :reached)
       @sign = if_still_clear(@sign, @roads)
     }
     :partway => @sign = Sign { stop: id, written: today }
-    :stall => {
-      key = entry.step.key()
-      @sign = none
-      if @has_stalled(key) { _ = @worn_out.add(key) }
-    }
+    :stall => (@sign, @worn_out) = (none, stalls.worn_out_by(@log))
   }
-
-  @log.push(entry)
-}
-
-// A stall is forgotten once its step gets a ride, so that a daily habit can keep its words.
-fn Journal.has_stalled(self, key: Str) -> Bool {
-  @log.any(entry => {
-    entry.event is :report(:stall)
-      and @roads.stops[entry.stop].status is not :reached
-      and entry.step.key() == key
-  })
 }
 
 fn Journal.add(edit self, step: Step, toward: StopId?, event: Event, today: Date) -> StopId {

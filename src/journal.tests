@@ -116,3 +116,30 @@ test "a habit keeps its words if each stall ends in a ride" {
 
   expect journal.can_offer(page)
 }
+
+fn with_worn_out_list(journal: Journal, keys: [Text]) -> Text {
+  json.encode(Saved { ..journal.stand_in(), worn_out: Set.of(keys) })
+}
+
+test "a saved journal's worn-out words come from its log" {
+  var journal = sample()
+  journal.try_out(1, :stall, 1)
+  expect json.decode_saved<Journal>(with_worn_out_list(journal, ["writeapage"])).can_offer(1)
+
+  journal.try_out(1, :stall, 2)
+  expect json.encode(journal).contains(`"worn_out":["writeapage"]`)
+  read_back = json.decode_saved<Journal>(with_worn_out_list(journal, []))
+  expect read_back == journal and not read_back.can_offer(1)
+}
+
+test "a saved sign comes down if its spelling has come to count as words that stalled twice" {
+  var journal = sample()
+  for number, words in ["Write a page", "Pen a page"] {
+    journal.reword(1, a_step(words), day(number))
+    journal.try_out(1, :stall, number + 1)
+  }
+
+  journal.hold(1, day(2))
+  read_back = json.decode_saved<Journal>(json.encode(journal).replace("Pen a", "write-a"))
+  expect read_back.sign is none and not read_back.can_offer(1)
+}

@@ -53,6 +53,20 @@ test "a damaged journal is left alone" with scenarios {
   })
 }
 
+// The first version of the program wrote this. "Run 5k" stalled twice, and "Walk" is before it.
+const first_layout: [u8] = embed "samples/first_layout.json"
+
+test "an old journal keeps its retired words, even if their list is lost" with scenarios {
+  with_tool(() => {
+    _ = run_command(monday)
+    write_file("j/journal.json", first_layout.replace(`["run5k"]`, each(`["run5k"]`, "[]")))
+    visit = run_command("--journal j --today 2027-01-09", input: "yes\npick 2\nstory\n").stdout
+    expect visit.contains("|   WALK   |")
+      and visit.contains("In all: 2 rides, 1 stretch on foot, 2")
+    expect visit.contains("has stood by the road twice") and not visit.contains("RUN 5K")
+  })
+}
+
 test "a second window is turned away while the first is open" with scenarios {
   with_tool(() => {
     type_and_wait(start_command(monday), "", "Where do you hope")

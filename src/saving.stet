@@ -1,0 +1,49 @@
+// How a journal is written to its file, and read back.
+part of journal
+
+// worn_out is written for earlier versions, which rely on it. This one works it out from the log,
+// so that it's right even if the spellings that count as the same have changed.
+pub data Saved {
+  roads: Roads = Roads.new(),
+  log: List<Entry> = [],
+  sign: Sign? = none,
+  worn_out: Set<Text> = Set(),
+}
+
+pub Saved is Json
+pub Journal is Json { is_saved = true }
+
+pub Journal is StandIn {
+  rejection = "has a log or a sign that doesn't fit its map"
+
+  fn stand_in(self) -> Saved {
+    Saved { roads: @roads, log: @log, sign: @sign, worn_out: @worn_out }
+  }
+
+  fn from_stand_in(take saved: Saved) -> Journal? { restore(saved) }
+}
+
+fn restore(take saved: Saved) -> Journal? {
+  Saved { roads: map, log, sign, .. } = take saved
+  if not log.all(entry => entry.fits(map)) { return none }
+  if sign is some(held) and not map.is_clear(held.stop) { return none }
+
+  // A sign whose words turn out to be worn out comes down, and the journal is still good.
+  worn_out = stalls.worn_out_by(log)
+  is_worn_out = sign is some(held) and worn_out.has(map.stops[held.stop].step.key())
+  Journal { roads: map, log, sign: if is_worn_out { none } else { sign }, worn_out }
+}
+
+fn Entry.fits(self, map: Roads) -> Bool {
+  stop = map.stops.get(@stop) else return false
+  match @event {
+    :report(:ride) => stop.status is :reached
+    :dropped => stop.status is :dropped
+    else => true
+  }
+}
+
+// No journal that the program can hold is refused or altered on its way back in.
+pub proof fn saved_journal_is_restored(journal: Journal) {
+  claim restore(journal.stand_in()) == journal
+}
