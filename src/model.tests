@@ -1,120 +1,122 @@
 // Plays months of random visits, and checks the spec's rules against a record of what was typed.
-// The record is kept without any of the journal's code.
+import json
 import random
 import ./helpers { day }
 import ./journal { Journal }
+import ./record { Held, Place, Record }
 import ./talk { Talk }
 
-// Stops are numbered from 1, as the writer sees them. Few words are used, so that they often
-// repeat.
+// Few words are used, so that they often repeat.
 const word_count = 12
 
-data Place { word: Int, toward: Int?, is_closed: Bool = false, is_reached: Bool = false }
-
-type Record {
-  places: List<Place> = [],
-  stalls: List<(Int, Int)> = [],  // a stop, and its word at the time
-  banned: List<Int> = [],
-  rides: Int = 0,
-  partways: Int = 0,
+type Player {
+  talk: Talk,
+  rng: random.Rng,
+  record: Record = Record {},
+  today: Int = 0,
+  page: List<Text> = [],  // the paragraphs that were printed last
 }
 
-// The stop itself, and each one from there to its destination.
-fn Record.road_from(self, number: Int) -> List<Int> {
-  var road: List<Int> = [number], at = number
-  while @places[at - 1].toward is some(next) {
-    road.push(next)
-    at = next
-  }
-
-  road
+fn Player.new(seed: u32) -> Player {
+  var player = Player { talk: Talk.begin(Journal.new(), day(0)), rng: random.new(seed) }
+  player.read_page()
+  player
 }
 
-fn Record.wanted(self) -> List<Int> {
-  var numbers = List<Int>()
-  for number in 1..=@places.size {
-    if @road_from(number).all(on => not @places[on - 1].is_closed) { numbers.push(number) }
-  }
+fn Player.sees(self, text: Str) -> Bool { @page.any(paragraph => paragraph.contains(text)) }
 
-  numbers
-}
-
-fn Record.may_be_suggested(self) -> List<Int> {
-  wanted = @wanted()
-  wanted.filter(number => {
-    not @banned.has(@places[number - 1].word)
-      and wanted.all(other => other == number or not @road_from(other).has(number))
-  })
-}
-
-fn Record.ride(edit self, number: Int) {
-  @rides += 1
-  @places[number - 1].is_closed = true
-  @places[number - 1].is_reached = true
-}
-
-fn Record.stall(edit self, number: Int) {
-  word = @places[number - 1].word
-  if @stalls.any(((stop, was)) => was == word and not @places[stop - 1].is_reached) {
-    @banned.push(word)
-  }
-
-  @stalls.push((number, word))
-}
-
-type Player { talk: Talk, record: Record = Record {}, today: Int = 0, rng: random.Rng }
-
-// Types a line, and checks any sign that's up afterward or is drawn in the answer.
-fn Player.say(edit self, line: Str) -> Text {
+fn Player.say(edit self, line: Str) {
   @talk.hear(line, day(@today))
-  answer = @talk.take_page().lines.map(row => row.trim()).join(" ")
-  if @talk.book.sign is some(held) {
-    expect @record.may_be_suggested().has(held.stop + 1)
-    if answer.contains("|") {
-      expect answer.contains("|   TOWN {@record.places[held.stop].word}   |")
-    }
-  } else {
-    expect not answer.contains("|")
-  }
-
-  answer
+  @read_page()
 }
 
-fn Player.come_back(edit self) {
-  @talk.end()
-  expect (@talk.book.sign is none) == @record.may_be_suggested().is_empty()
+// Checks all that has just been printed, and the sign that's up afterward.
+fn Player.read_page(edit self) {
+  lines = @talk.take_page().lines.map(line => line.trim().lower_ascii())
+  @page = lines.split_where(line => line.is_empty()).map(rows => rows.join(" "))
 
-  @today += [1, 1, 1, 2, 20][@rng.below(5)]
-  @talk = Talk.begin(@talk.book, day(@today))
-  _ = @talk.take_page()
-  number = (@talk.book.sign else return).stop + 1
+  @follow_sign()
+  for at, paragraph in @page {
+    if paragraph.contains("|") { @check_drawing(at) }
+  }
+
+  if @sees("did you get there?") { expect @record.due(@today) is not none }
+}
+
+// The record doesn't say which stop the journal should choose, only which ones it may, and when.
+fn Player.follow_sign(edit self) {
+  allowed = @record.may_be_suggested()
+  if @record.sign is some(held) and not allowed.has(held.number) { @record.sign = none }
+  if @record.sign is none and @talk.book.sign is some(chosen) {
+    expect allowed.has(chosen.stop + 1) and @sees("|")
+    @record.sign = Held { number: chosen.stop + 1, since: @today }
+  }
+
+  expect @talk.book.sign.map(held => (held.stop + 1, held.written))
+    == @record.sign.map(held => (held.number, day(held.since)))
+}
+
+// A drawing has a heading before it, and says where the stop leads after it.
+fn Player.check_drawing(self, at: Int) {
+  held = @record.sign else panic("a sign was drawn, and none should be up")
+  expect @page[at].contains("|   town {@record.word_of(held.number)}   |")
+  expect (@page[at - 1] == "your sign for tomorrow:") == (held.since == @today)
+
+  destination = @record.destination_of(held.number)
+  if destination == held.number {
+    expect @page[at + 1] == "that's the destination itself."
+  } else {
+    expect @page[at + 1].ends_with("on the way to \"town {@record.word_of(destination)}\".")
+  }
+}
+
+fn Player.leave(edit self) {
+  if @rng.below(2) == 0 { @talk.hear("quit", day(@today)) } else { @talk.end() }
+  @read_page()
+  expect (@record.sign is none) == @record.may_be_suggested().is_empty()
+}
+
+// Starts a visit from what the last one would have saved. The clock is sometimes set back.
+fn Player.come_back(edit self) {
+  gaps = [0, 0, 1, 1, 1, 1, 1, 2, 6, 20, -3]
+  @today += gaps[@rng.below(gaps.size)]
+  book = json.decode_saved<Journal>(json.encode(@talk.book))
+  expect book == @talk.book
+
+  @talk = Talk.begin(book, day(@today))
+  @read_page()
+  expect @sees("|") == (@record.sign is not none)
+  expect @sees("did you get there?") == (@record.due(@today) is not none)
+}
+
+// Answers for the sign, whether or not it's time to. Any other question is left first.
+fn Player.answer(edit self) {
+  if not (@sees("did you get there?") or @sees("(map, story, help or quit)")) { @say("") }
   answer = ["yes", "some", "no", "no", ""][@rng.below(5)]
-  if answer == "yes" { @record.ride(number) }
-  if answer == "some" { @record.partways += 1 }
-  if answer == "no" { @record.stall(number) }
-  _ = @say(answer)
+  @record.answer(answer, @today)
+  @say(answer)
 }
 
 fn Player.write(edit self, command: Str, number: Int) {
   word = @rng.below(word_count)
   toward = @record.places[number - 1].toward
-  _ = @say("{command} {number}")
+  @say("{command} {number}")
   words = if @rng.below(2) == 0 { "town {word}" } else { "Town  {word}" }
   if @record.banned.has(word) {
-    expect @say(words).contains("Try different ones")
+    @say(words)
+    expect @sees("try different ones")
     return
   }
 
   if command == "reword" and toward is none {
-    @record.places[number - 1].word = word
-    _ = @say(words)
-    return
+    @record.reword(number, word, @today)
+    return @say(words)
   }
 
-  _ = @say(words)
-  _ = @say("{1 + @rng.below(4)}")
+  @say(words)
+  @say("{1 + @rng.below(4)}")
   if command == "reword" {
-    @record.places[number - 1].word = word
+    @record.reword(number, word, @today)
   } else if command == "road" and toward is not none {
     @record.places[number - 1].is_closed = true
     @record.places.push(Place { word, toward })
@@ -122,34 +124,47 @@ fn Player.write(edit self, command: Str, number: Int) {
     @record.places.push(Place { word, toward: number })
   }
 
-  _ = @say("{1 + @rng.below(5)}")
+  @say("{1 + @rng.below(5)}")
 }
 
 fn Player.take_turn(edit self) {
   wanted = @record.wanted()
   if wanted.is_empty() or @rng.below(20) == 0 {
     word = @rng.below(word_count)
-    _ = @say("hope")
+    @say("hope")
     @record.places.push(Place { word, toward: none })
-    _ = @say("town {word}")
-    return
+    return @say("town {word}")
   }
 
-  number = wanted[@rng.below(wanted.size)]
-  match @rng.below(14) {
+  // Writers often talk about the stop on the sign.
+  number = if @record.sign is some(held) and @rng.below(3) == 0 {
+    held.number
+  } else {
+    wanted[@rng.below(wanted.size)]
+  }
+
+  match @rng.below(18) {
     0..=3 => @write("nearer", number)
     4 => @write("road", number)
     5 => @write("reword", number)
-    6 => _ = @say("pick {number}")
+    6 => {
+      @record.pick(number, @today)
+      @say("pick {number}")
+    }
     7 => {
       @record.ride(number)
-      _ = @say("did {number}")
+      @say("did {number}")
     }
     8 => {
       @record.places[number - 1].is_closed = true
-      _ = @say("drop {number}")
+      @say("drop {number}")
     }
-    else => @come_back()
+    9 | 10 => @answer()
+    else => {
+      @leave()
+      @come_back()
+      if @rng.below(4) > 0 { @answer() }
+    }
   }
 }
 
@@ -165,10 +180,12 @@ fn number_before(text: Str, noun: Str) -> Int {
 }
 
 test "random visits keep the spec's rules" (seed: u32) {
-  var player = Player { talk: Talk.begin(Journal.new(), day(0)), rng: random.new(seed) }
-  for _ in 0..80 { player.take_turn() }
+  var player = Player(seed)
+  for _ in 0..100 { player.take_turn() }
 
-  (chapters, some(ending)) = player.say("story").cut_text("In all:") else panic("no story")
+  player.say("story")
+  told = player.page.join(" ")
+  (chapters, some(ending)) = told.cut_text("in all:") else panic("no story")
   record = player.record
   for text in [chapters, ending] {
     expect number_before(text, "ride") == record.rides

@@ -1,0 +1,89 @@
+// What the random visits in model.tests have typed, and what the spec says follows from it. This is
+// kept without any of the journal's code. Stops are numbered from 1, as the writer sees them.
+
+pub data Place { word: Int, toward: Int?, is_closed: Bool = false, is_reached: Bool = false }
+pub data Held { number: Int, since: Int }
+
+pub data Record {
+  places: List<Place> = [],
+  stalls: List<(Int, Int)> = [],  // a stop, and its word at the time
+  banned: List<Int> = [],
+  sign: Held? = none,
+  rides: Int = 0,
+  partways: Int = 0,
+}
+
+// The stop itself, and each one from there to its destination.
+fn Record.road_from(self, number: Int) -> List<Int> {
+  var road: List<Int> = [number], at = number
+  while @places[at - 1].toward is some(next) {
+    road.push(next)
+    at = next
+  }
+
+  road
+}
+
+pub fn Record.wanted(self) -> List<Int> {
+  var numbers = List<Int>()
+  for number in 1..=@places.size {
+    if @road_from(number).all(on => not @places[on - 1].is_closed) { numbers.push(number) }
+  }
+
+  numbers
+}
+
+pub fn Record.may_be_suggested(self) -> List<Int> {
+  wanted = @wanted()
+  wanted.filter(number => {
+    not @banned.has(@places[number - 1].word)
+      and wanted.all(other => other == number or not @road_from(other).has(number))
+  })
+}
+
+pub fn Record.ride(edit self, number: Int) {
+  @rides += 1
+  @places[number - 1].is_closed = true
+  @places[number - 1].is_reached = true
+}
+
+fn Record.stall(edit self, number: Int) {
+  word = @places[number - 1].word
+  if @stalls.any(((stop, was)) => was == word and not @places[stop - 1].is_reached) {
+    @banned.push(word)
+  }
+
+  @stalls.push((number, word))
+  @sign = none
+}
+
+pub fn Record.word_of(self, number: Int) -> Int { @places[number - 1].word }
+
+pub fn Record.destination_of(self, number: Int) -> Int { @road_from(number).last() else number }
+
+// The stop that the writer can answer about today.
+pub fn Record.due(self, today: Int) -> Int? {
+  if @sign is some(held) and held.since != today { held.number } else { none }
+}
+
+pub fn Record.answer(edit self, answer: Str, today: Int) {
+  number = @due(today) else return
+  match answer {
+    "yes" => @ride(number)
+    "no" => @stall(number)
+    "some" => {
+      @partways += 1
+      @sign = Held { number, since: today }
+    }
+    else => {}
+  }
+}
+
+pub fn Record.reword(edit self, number: Int, word: Int, today: Int) {
+  @places[number - 1].word = word
+  if @sign?.number == number { @sign = Held { number, since: today } }
+}
+
+pub fn Record.pick(edit self, number: Int, today: Int) {
+  if @may_be_suggested().has(number) { @sign = Held { number, since: today } }
+}
