@@ -13,7 +13,7 @@ fn Talk.obey(edit self, verb: Verb) {
     :pace => views.habits(@book, edit @said)
     :undo => @undo()
     :help => @help()
-    :quit => @end()
+    :quit => @end(@today)
   }
 }
 

@@ -51,7 +51,7 @@ fn visit(folder: Path, options: Options) {
     if input.read_line() is some(line) {
       conversation.hear(line.utf8_lossy(), options.date())
     } else {
-      conversation.end()
+      conversation.end(options.date())
     }
   }
 }

@@ -3,6 +3,7 @@ import server/scenarios {
   CommandResult, HostProcess, becomes_true, check_concurrent, read_file, run_command,
   set_disk_fault, start_command, write_file,
 }
+import tasks
 
 const first_visit = "Write a novel\nWrite a page\n2\n1\n"
 const monday = "--journal j --today 2027-01-04"
@@ -19,6 +20,21 @@ test "the journal is kept under the home folder" with scenarios {
     expect run_command("HOME=ann TZ=UTC", input: first_visit).exit_code == 0
     expect read_file("ann/.local/share/hitch/journal.json") is not none
     expect run_command("HOME=ann TZ=UTC").stdout.contains("WRITE A PAGE")
+  })
+}
+
+test "a sign that goes up as input ends is dated by the local clock" with scenarios {
+  with_tool(() => {
+    // It's 09:00 UTC on 1 March, which is 23:00 in this zone.
+    process = start_command("TZ=LINT-14 --journal j")
+    type_and_wait(process, "Write a novel\n", "What's a stop")
+    expect process.stdout().contains("1 March 2027")
+    _ = tasks.sleep(2h)
+    process.close_input()
+    expect process.wait_for_exit(5s) == 0
+
+    again = run_command("TZ=LINT-14 --journal j", input: "no\n").stdout
+    expect again.contains("2 March 2027") and again.contains("nothing to ask about until tomorrow")
   })
 }
 

@@ -71,7 +71,7 @@ fn Player.check_drawing(self, at: Int) {
 }
 
 fn Player.leave(edit self) {
-  if @rng.below(2) == 0 { @talk.hear("quit", day(@today)) } else { @talk.end() }
+  if @rng.below(2) == 0 { @talk.hear("quit", day(@today)) } else { @talk.end(day(@today)) }
   @read_page()
   expect (@record.sign is none) == @record.may_be_suggested().is_empty()
 }

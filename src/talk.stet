@@ -57,7 +57,8 @@ pub fn Talk.hear(edit self, typed: Str, today: Date) {
 }
 
 // Leaves the writer with a sign, if there's one to be had.
-pub fn Talk.end(edit self) {
+pub fn Talk.end(edit self, today: Date) {
+  @today = today
   if @question is :distance(_, words) | :kind(_, words, _) {
     @said.say("\"{words}\" was only half written, so it isn't on the map.")
   }

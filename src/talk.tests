@@ -51,7 +51,7 @@ test "an answer that doesn't fit is asked for again" {
 test "leaving in the middle of a step says so, and still leaves a sign" {
   var talk = Talk.begin(Journal.new(), day(0))
   _ = talk.tell(["Write a novel", "Write a page"])
-  talk.end()
+  talk.end(talk.today)
   expect talk.heard().contains("half written") and talk.sign_words() == "Write a novel"
 }
 
@@ -62,7 +62,7 @@ test "a second visit on the same day shows the same sign" {
 
 // Ends the visit, and comes back some days later to type these lines.
 fn Talk.return_after(edit self, days: Int, lines: [Str]) -> Text {
-  @end()
+  @end(@today)
   self = Talk.begin(@book, @today.plus_days(days) else panic("the day is off the calendar"))
   @tell(lines)
 }
@@ -131,7 +131,7 @@ test "silence changes nothing, however long it lasts" {
   var talk = first_day()
   expect talk.return_after(each(3, 4000), []).contains("nothing to make up")
   expect not talk.tell([each("", "skip")]).contains("Did you get there?")
-  talk.end()
+  talk.end(talk.today)
   expect talk.book == first_day().book
 }
 
