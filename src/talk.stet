@@ -53,6 +53,9 @@ pub fn Talk.hear(edit self, typed: Str, today: Date) {
   }
 
   if command != :general(:undo) and @book != book { @remember(book, question) }
+
+  // The date may have changed since the question was first asked.
+  if @question is :moved and @book.due(today) is none { @question = :nothing }
   @ask()
 }
 

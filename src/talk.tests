@@ -149,6 +149,13 @@ test "a terminal that's left open overnight takes the next day's report" {
   expect talk.book.log[2].event == :report(:partway) and talk.book.log[2].date == day(1)
 }
 
+test "a sign from a clock that ran ahead isn't asked about once its own day comes" {
+  var talk = first_day()
+  expect talk.return_after(-1, []).contains("Did you get there?")
+  talk.hear(each("map", "undo", "pick 1"), day(0))
+  expect not talk.heard().contains("Did you get there?")
+}
+
 test "arriving asks for the next hope" {
   var talk = first_day()
   _ = talk.return_after(1, ["yes", ""])
