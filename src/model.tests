@@ -13,6 +13,8 @@ type Player {
   talk: Talk,
   rng: random.Rng,
   record: Record = Record {},
+  checked: Record = Record {},  // the record as it was at the last page
+  earlier: List<Record> = [],   // what undo should go back to
   today: Int = 0,
   page: List<Text> = [],  // the paragraphs that were printed last
 }
@@ -25,9 +27,12 @@ fn Player.new(seed: u32) -> Player {
 
 fn Player.sees(self, text: Str) -> Bool { @page.any(paragraph => paragraph.contains(text)) }
 
+// The caller has already put in the record what this line should change.
 fn Player.say(edit self, line: Str) {
+  before = @checked
   @talk.hear(line, day(@today))
   @read_page()
+  if line != "undo" and @record != before { @earlier = copy (@earlier + [before]).last_items(20) }
 }
 
 // Checks all that has just been printed, and the sign that's up afterward.
@@ -41,6 +46,7 @@ fn Player.read_page(edit self) {
   }
 
   if @sees("did you get there?") { expect @record.due(@today) is not none }
+  @checked = @record
 }
 
 // The record doesn't say which stop the journal should choose, only which ones it may, and when.
@@ -84,6 +90,7 @@ fn Player.come_back(edit self) {
   expect book == @talk.book
 
   @talk = Talk.begin(book, day(@today))
+  @earlier.clear()
   @read_page()
   expect @sees("|") == (@record.sign is not none)
   expect @sees("did you get there?") == (@record.due(@today) is not none)
@@ -95,6 +102,13 @@ fn Player.answer(edit self) {
   answer = ["yes", "some", "no", "no", ""][@rng.below(5)]
   @record.answer(answer, @today)
   @say(answer)
+}
+
+fn Player.undo(edit self) {
+  before = @earlier.pop()
+  if before is some(was) { @record = was }
+  @say("undo")
+  expect @sees("taken back") == (before is not none)
 }
 
 fn Player.write(edit self, command: Str, number: Int) {
@@ -114,6 +128,10 @@ fn Player.write(edit self, command: Str, number: Int) {
   }
 
   @say(words)
+  if @rng.below(10) == 0 {
+    return @say(if @rng.below(2) == 0 { "undo" } else { "skip" })
+  }
+
   @say("{1 + @rng.below(4)}")
   if command == "reword" {
     @record.reword(number, word, @today)
@@ -143,7 +161,7 @@ fn Player.take_turn(edit self) {
     wanted[@rng.below(wanted.size)]
   }
 
-  match @rng.below(18) {
+  match @rng.below(21) {
     0..=3 => @write("nearer", number)
     4 => @write("road", number)
     5 => @write("reword", number)
@@ -160,6 +178,8 @@ fn Player.take_turn(edit self) {
       @say("drop {number}")
     }
     9 | 10 => @answer()
+    11 | 12 => for _ in 0..=@rng.below(3) { @undo() }
+    13 => @today += 1  // The terminal is left open overnight.
     else => {
       @leave()
       @come_back()
@@ -183,6 +203,7 @@ test "random visits keep the spec's rules" (seed: u32) {
   var player = Player(seed)
   for _ in 0..100 { player.take_turn() }
 
+  if player.record.places.is_empty() { return }
   player.say("story")
   told = player.page.join(" ")
   (chapters, some(ending)) = told.cut_text("in all:") else panic("no story")
@@ -196,4 +217,16 @@ test "random visits keep the spec's rules" (seed: u32) {
   // Each ride is told in a sentence too.
   ride_phrases = ["took you to", "dropped you at", "drove you all the way", "you climbed down"]
   expect ride_phrases.sum(phrase => chapters.count(phrase)) == record.rides
+}
+
+test "undo goes back 20 changes, and no more" {
+  var player = Player(1)
+  for word in 0..25 {
+    player.say("hope")
+    player.record.places.push(Place { word, toward: none })
+    player.say("town {word}")
+  }
+
+  for _ in 0..25 { player.undo() }
+  expect player.talk.book.roads.stops.size == 5
 }

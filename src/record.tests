@@ -11,6 +11,7 @@ pub data Record {
   sign: Held? = none,
   rides: Int = 0,
   partways: Int = 0,
+  rewordings: Int = 0,
 }
 
 // The stop itself, and each one from there to its destination.
@@ -81,6 +82,7 @@ pub fn Record.answer(edit self, answer: Str, today: Int) {
 
 pub fn Record.reword(edit self, number: Int, word: Int, today: Int) {
   @places[number - 1].word = word
+  @rewordings += 1
   if @sign?.number == number { @sign = Held { number, since: today } }
 }
 
