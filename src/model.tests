@@ -3,7 +3,8 @@ import json
 import random
 import ./helpers { day }
 import ./journal { Journal }
-import ./record { Held, Place, Record }
+import ./record { Held, Record }
+import ./retelling
 import ./talk { Talk }
 
 // Few words are used, so that they often repeat.
@@ -111,6 +112,11 @@ fn Player.undo(edit self) {
   expect @sees("taken back") == (before is not none)
 }
 
+fn Player.read_story(edit self) {
+  @say("story")
+  retelling.check(@page, @record, @today)
+}
+
 fn Player.write(edit self, command: Str, number: Int) {
   word = @rng.below(word_count)
   toward = @record.places[number - 1].toward
@@ -136,10 +142,10 @@ fn Player.write(edit self, command: Str, number: Int) {
   if command == "reword" {
     @record.reword(number, word, @today)
   } else if command == "road" and toward is not none {
-    @record.places[number - 1].is_closed = true
-    @record.places.push(Place { word, toward })
+    @record.drop(number, @today)
+    @record.add(word, toward, @today)
   } else {
-    @record.places.push(Place { word, toward: number })
+    @record.add(word, number, @today)
   }
 
   @say("{1 + @rng.below(5)}")
@@ -150,7 +156,7 @@ fn Player.take_turn(edit self) {
   if wanted.is_empty() or @rng.below(20) == 0 {
     word = @rng.below(word_count)
     @say("hope")
-    @record.places.push(Place { word, toward: none })
+    @record.add(word, none, @today)
     return @say("town {word}")
   }
 
@@ -161,7 +167,7 @@ fn Player.take_turn(edit self) {
     wanted[@rng.below(wanted.size)]
   }
 
-  match @rng.below(21) {
+  match @rng.below(22) {
     0..=3 => @write("nearer", number)
     4 => @write("road", number)
     5 => @write("reword", number)
@@ -170,16 +176,17 @@ fn Player.take_turn(edit self) {
       @say("pick {number}")
     }
     7 => {
-      @record.ride(number)
+      @record.ride(number, @today)
       @say("did {number}")
     }
     8 => {
-      @record.places[number - 1].is_closed = true
+      @record.drop(number, @today)
       @say("drop {number}")
     }
     9 | 10 => @answer()
     11 | 12 => for _ in 0..=@rng.below(3) { @undo() }
     13 => @today += 1  // The terminal is left open overnight.
+    14 => @read_story()
     else => {
       @leave()
       @come_back()
@@ -188,42 +195,17 @@ fn Player.take_turn(edit self) {
   }
 }
 
-// Adds up the numbers that stand before a word, as in "3 rides".
-fn number_before(text: Str, noun: Str) -> Int {
-  words = text.words().list()
-  var total = 0
-  for at in 1..words.size {
-    if words[at].starts_with(noun) and words[at - 1].to_int() is some(number) { total += number }
-  }
-
-  total
-}
-
 test "random visits keep the spec's rules" (seed: u32) {
   var player = Player(seed)
   for _ in 0..100 { player.take_turn() }
-
-  if player.record.places.is_empty() { return }
-  player.say("story")
-  told = player.page.join(" ")
-  (chapters, some(ending)) = told.cut_text("in all:") else panic("no story")
-  record = player.record
-  for text in [chapters, ending] {
-    expect number_before(text, "ride") == record.rides
-    expect number_before(text, "stretch") == record.partways
-    expect number_before(text, "wait") == record.stalls.size
-  }
-
-  // Each ride is told in a sentence too.
-  ride_phrases = ["took you to", "dropped you at", "drove you all the way", "you climbed down"]
-  expect ride_phrases.sum(phrase => chapters.count(phrase)) == record.rides
+  player.read_story()
 }
 
 test "undo goes back 20 changes, and no more" {
   var player = Player(1)
   for word in 0..25 {
     player.say("hope")
-    player.record.places.push(Place { word, toward: none })
+    player.record.add(word, none, 0)
     player.say("town {word}")
   }
 

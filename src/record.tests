@@ -4,14 +4,15 @@
 pub data Place { word: Int, toward: Int?, is_closed: Bool = false, is_reached: Bool = false }
 pub data Held { number: Int, since: Int }
 
+pub type Deed = ride | stretch | wait | planning
+pub data Note { day: Int, deed: Deed, word: Int }
+
 pub data Record {
   places: List<Place> = [],
   stalls: List<(Int, Int)> = [],  // a stop, and its word at the time
   banned: List<Int> = [],
   sign: Held? = none,
-  rides: Int = 0,
-  partways: Int = 0,
-  rewordings: Int = 0,
+  notes: List<Note> = [],
 }
 
 // The stop itself, and each one from there to its destination.
@@ -42,13 +43,28 @@ pub fn Record.may_be_suggested(self) -> List<Int> {
   })
 }
 
-pub fn Record.ride(edit self, number: Int) {
-  @rides += 1
+fn Record.note(edit self, number: Int, deed: Deed, today: Int) {
+  @notes.push(Note { day: today, deed, word: @word_of(number) })
+}
+
+pub fn Record.add(edit self, word: Int, toward: Int?, today: Int) {
+  @places.push(Place { word, toward })
+  @note(@places.size, :planning, today)
+}
+
+pub fn Record.drop(edit self, number: Int, today: Int) {
+  @note(number, :planning, today)
+  @places[number - 1].is_closed = true
+}
+
+pub fn Record.ride(edit self, number: Int, today: Int) {
+  @note(number, :ride, today)
   @places[number - 1].is_closed = true
   @places[number - 1].is_reached = true
 }
 
-fn Record.stall(edit self, number: Int) {
+fn Record.stall(edit self, number: Int, today: Int) {
+  @note(number, :wait, today)
   word = @places[number - 1].word
   if @stalls.any(((stop, was)) => was == word and not @places[stop - 1].is_reached) {
     @banned.push(word)
@@ -70,10 +86,10 @@ pub fn Record.due(self, today: Int) -> Int? {
 pub fn Record.answer(edit self, answer: Str, today: Int) {
   number = @due(today) else return
   match answer {
-    "yes" => @ride(number)
-    "no" => @stall(number)
+    "yes" => @ride(number, today)
+    "no" => @stall(number, today)
     "some" => {
-      @partways += 1
+      @note(number, :stretch, today)
       @sign = Held { number, since: today }
     }
     else => {}
@@ -82,7 +98,7 @@ pub fn Record.answer(edit self, answer: Str, today: Int) {
 
 pub fn Record.reword(edit self, number: Int, word: Int, today: Int) {
   @places[number - 1].word = word
-  @rewordings += 1
+  @note(number, :planning, today)
   if @sign?.number == number { @sign = Held { number, since: today } }
 }
 
