@@ -4,6 +4,8 @@ import server/scenarios {
   set_disk_fault, start_command, write_file,
 }
 import tasks
+import ./helpers { day }
+import ./model
 
 const first_visit = "Write a novel\nWrite a page\n2\n1\n"
 const monday = "--journal j --today 2027-01-04"
@@ -122,5 +124,15 @@ test "the story can be read while a conversation is open" with scenarios {
     _ = run_command(monday, input: first_visit)
     type_and_wait(start_command("--journal j --today 2027-01-05"), "yes\n", "is behind you")
     expect run_command("{monday} story").stdout.contains("In all: 1 ride.")
+  })
+}
+
+test "random visits print the same through main and its file" (seed: u32) with scenarios {
+  with_tool(() => {
+    for visit in model.random_visits(seed, 40) {
+      expect run_command("--journal j --today {day(visit.day)}", input: visit.typed)
+        == CommandResult { stdout: visit.printed }
+      scenarios.power_loss()
+    }
   })
 }

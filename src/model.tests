@@ -10,6 +10,9 @@ import ./talk { Talk }
 // Few words are used, so that they often repeat.
 const word_count = 12
 
+// All that was typed and printed in one visit.
+pub data Visit { day: Int, typed: Text = "", printed: Text = "" }
+
 type Player {
   talk: Talk,
   rng: random.Rng,
@@ -17,7 +20,10 @@ type Player {
   checked: Record = Record {},  // the record as it was at the last page
   earlier: List<Record> = [],   // what undo should go back to
   today: Int = 0,
-  page: List<Text> = [],  // the paragraphs that were printed last
+  stays_overnight: Bool = true,
+  visit: Visit = Visit { day: 0 },
+  visits: List<Visit> = [],  // those that have ended
+  page: List<Text> = [],     // the paragraphs that were printed last
 }
 
 fn Player.new(seed: u32) -> Player {
@@ -31,6 +37,7 @@ fn Player.sees(self, text: Str) -> Bool { @page.any(paragraph => paragraph.conta
 // The caller has already put in the record what this line should change.
 fn Player.say(edit self, line: Str) {
   before = @checked
+  @visit.typed.add("{line}\n")
   @talk.hear(line, day(@today))
   @read_page()
   if line != "undo" and @record != before { @earlier = copy (@earlier + [before]).last_items(20) }
@@ -38,7 +45,9 @@ fn Player.say(edit self, line: Str) {
 
 // Checks all that has just been printed, and the sign that's up afterward.
 fn Player.read_page(edit self) {
-  lines = @talk.take_page().lines.map(line => line.trim().lower_ascii())
+  printed = @talk.take_page().lines
+  for line in printed { @visit.printed.add("{line}\n") }
+  lines = printed.map(line => line.trim().lower_ascii())
   @page = lines.split_where(line => line.is_empty()).map(rows => rows.join(" "))
 
   @follow_sign()
@@ -78,8 +87,14 @@ fn Player.check_drawing(self, at: Int) {
 }
 
 fn Player.leave(edit self) {
-  if @rng.below(2) == 0 { @talk.hear("quit", day(@today)) } else { @talk.end(day(@today)) }
-  @read_page()
+  if @rng.below(2) == 0 {
+    @say("quit")
+  } else {
+    @talk.end(day(@today))
+    @read_page()
+  }
+
+  @visits.push(@visit)
   expect (@record.sign is none) == @record.may_be_suggested().is_empty()
 }
 
@@ -91,6 +106,7 @@ fn Player.come_back(edit self) {
   expect book == @talk.book
 
   @talk = Talk.begin(book, day(@today))
+  @visit = Visit { day: @today }
   @earlier.clear()
   @read_page()
   expect @sees("|") == (@record.sign is not none)
@@ -185,7 +201,7 @@ fn Player.take_turn(edit self) {
     }
     9 | 10 => @answer()
     11 | 12 => for _ in 0..=@rng.below(3) { @undo() }
-    13 => @today += 1  // The terminal is left open overnight.
+    13 => if @stays_overnight { @today += 1 }
     14 => @read_story()
     else => {
       @leave()
@@ -193,6 +209,16 @@ fn Player.take_turn(edit self) {
       if @rng.below(4) > 0 { @answer() }
     }
   }
+}
+
+// Returns checked visits that each lie within a day, for main.tests to play again.
+pub fn random_visits(seed: u32, turns: Int) -> List<Visit> {
+  var player = Player(seed)
+  player.stays_overnight = false
+  for _ in 0..turns { player.take_turn() }
+  player.read_story()
+  player.leave()
+  player.visits
 }
 
 test "random visits keep the spec's rules" (seed: u32) {
