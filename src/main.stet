@@ -3,6 +3,7 @@ import io
 import system
 import time { Date }
 import zone
+import ./journal { Journal }
 import ./page { Page }
 import ./shelf
 import ./story
@@ -36,10 +37,16 @@ fn print(said: Page) {
 }
 
 fn visit(folder: Path, options: Options) {
+  // Whenever the conversation hands over words to print, its journal is the one that was saved
+  // last.
+  claim before Talk.take_page(talk) { is_on_the_shelf(talk.book) }
+
   _lock = shelf.reserve(folder)
   var saved = shelf.load(folder), input = io.stdin()
   var conversation = Talk.begin(saved, options.date())
   loop {
+    invariant is_on_the_shelf(saved)
+
     // Saving comes first, so that the writer is never told of a change that could still be lost.
     if conversation.book != saved {
       shelf.save(folder, conversation.book)
@@ -54,6 +61,11 @@ fn visit(folder: Path, options: Options) {
       conversation.end(options.date())
     }
   }
+}
+
+spec fn is_on_the_shelf(book: Journal) -> Bool {
+  (last shelf.save(_, saved) returned _ and saved == book)
+    or (shelf.save never called and last shelf.load returned loaded and loaded == book)
 }
 
 fn run(options: Options) {

@@ -119,6 +119,30 @@ test "whatever fails, the journal can be read and has what was confirmed" with s
   })
 }
 
+test "whatever fails, each report and undo that was confirmed is kept" with scenarios {
+  // Each line, the words that confirm it, and what the story counts once it's saved.
+  exchanges = [
+    ("no", "What's a stop", "1 wait"),
+    ("undo", "Taken back", "nothing reported"),
+    ("some", "Part of the way", "1 stretch on foot"),
+    ("did", "is behind you", "1 ride, 1 stretch on foot"),
+  ]
+
+  with_tool(() => {
+    _ = run_command(monday, input: first_visit)
+    typed = exchanges.map(((line, _, _)) => "{line}\n").join("")
+    visit = simulate(() => run_command("--journal j --today 2027-01-05", input: typed))
+    scenarios.power_loss()
+    story = run_command("{monday} story").stdout
+
+    // The line after the last one that was confirmed may have been saved too.
+    totals = ["nothing reported"] + exchanges.map(((_, _, total)) => total)
+    confirmed =
+      (exchanges.find_last_where(((_, said, _)) => visit.stdout.contains(said)) else -1) + 1
+    expect totals[confirmed..].first_items(2).any(total => story.contains("In all: {total}."))
+  })
+}
+
 test "the story can be read while a conversation is open" with scenarios {
   with_tool(() => {
     _ = run_command(monday, input: first_visit)
