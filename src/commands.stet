@@ -5,6 +5,8 @@ part of talk
 const changes_to_remember = 20
 
 fn Talk.obey(edit self, verb: Verb) {
+  claim verb is :undo or (@book.log == old @book.log and @book.roads == old @book.roads)
+
   match verb {
     :hope => @question = :words(:hope)
     :sign => @show_sign()
@@ -25,6 +27,8 @@ fn Talk.help(edit self) {
 }
 
 fn Talk.act(edit self, action: Action, number: Int?) {
+  claim action is :did or same_reports(old @book, @book)
+
   id = @stop_meant(number) else return @said.say("Which stop? Say map to see their numbers.")
   if not @book.roads.is_ahead(id) { return @said.say("{@quoted(id)} is already behind you.") }
 

@@ -2,11 +2,11 @@
 part commands
 
 import time { Date }
-import ./journal { Journal, Outcome }
+import ./journal { Entry, Journal, Outcome }
 import ./pace { Pace }
 import ./page { Page }
 import ./reply { Action, Verb }
-import ./roads { StopId }
+import ./roads { StopId, keeps_the_past }
 import ./step { Distance, Kind, Step, tidy }
 import ./story
 import ./views
@@ -30,8 +30,19 @@ pub type Talk {
   earlier: Deque<(Journal, Question)> = Deque(),  // what undo goes back to, oldest first
   said: Page = Page.new(),
 }
+  // The methods that are left out here have claims of their own, or else are undo.
+  claim every method except [hear, obey, undo] {
+    keeps_the_past(old @book.roads.stops, @book.roads.stops)
+  }
+
+  claim every method except [hear, obey, undo, act, answer, answer_moved, report] {
+    same_reports(old @book, @book)
+  }
 
 pub fn Talk.begin(take book: Journal, today: Date) -> Talk {
+  // Coming back writes nothing down, however long the writer was away.
+  claim result.book.log == old book.log and result.book.roads == old book.roads
+
   var talk = Talk { book, today }
   talk.greet()
   if talk.book.sign is not none { talk.show_sign() }
@@ -41,6 +52,23 @@ pub fn Talk.begin(take book: Journal, today: Date) -> Talk {
 }
 
 pub fn Talk.hear(edit self, typed: Str, today: Date) {
+  spec said = tidy(typed)
+  spec meant = reply.command_of(said)
+
+  // Only undo takes anything back.
+  claim meant == :general(:undo) or keeps_the_past(old @book.roads.stops, @book.roads.stops)
+
+  // No line but "did", or a yes, some or no, makes a report.
+  claim if reply.outcome_of(said) is none
+      and meant is not some(:general(:undo) | :on_stop(:did, _)) {
+    same_reports(old @book, @book)
+  }
+
+  // An answer to the day's question is written down once, just as it was given.
+  claim if old @question is :moved and meant is none {
+    takes_down(reply.outcome_of(said), today, old @book, @book)
+  }
+
   @today = today
   line = tidy(typed)
   command = reply.command_of(line)
@@ -61,6 +89,9 @@ pub fn Talk.hear(edit self, typed: Str, today: Date) {
 
 // Leaves the writer with a sign, if there's one to be had.
 pub fn Talk.end(edit self, today: Date) {
+  // Leaving writes nothing down, even with the day's question unanswered.
+  claim @book.log == old @book.log and @book.roads == old @book.roads
+
   @today = today
   if @question is :distance(_, words) | :kind(_, words, _) {
     @said.say("\"{words}\" was only half written, so it isn't on the map.")
@@ -133,6 +164,12 @@ fn Talk.menu(edit self, question: Str, choices: [Str]) {
 }
 
 fn Talk.answer(edit self, line: Str) {
+  claim if old @question is :nothing | :moved {
+    takes_down(reply.outcome_of(line), old @today, old @book, @book)
+  } else {
+    same_reports(old @book, @book)
+  }
+
   match @question {
     :nothing | :moved => @answer_moved(line)
     :words(purpose) => @answer_words(purpose, line)
@@ -157,6 +194,8 @@ fn Talk.answer(edit self, line: Str) {
 }
 
 fn Talk.answer_moved(edit self, line: Str) {
+  claim takes_down(reply.outcome_of(line), old @today, old @book, @book)
+
   if reply.outcome_of(line) is some(outcome) {
     if @book.due(@today) is some(id) { return @report(id, outcome) }
     @said.say("There's nothing to ask about until tomorrow. If you've finished a stop, say did.")
@@ -171,6 +210,10 @@ fn Talk.answer_moved(edit self, line: Str) {
 }
 
 fn Talk.report(edit self, id: StopId, outcome: Outcome) {
+  claim @book.log
+    == old @book.log
+      + [Entry { date: old @today, event: :report(outcome), stop: id, step: old @book.step(id) }]
+
   @book.report(id, outcome, @today)
   match outcome {
     :ride => @aim_farther(id)
@@ -308,3 +351,17 @@ fn Talk.show_sign(edit self) {
 }
 
 fn Talk.quoted(self, id: StopId) -> Text { @book.step(id).quoted() }
+
+spec fn same_reports(was: Journal, now: Journal) -> Bool {
+  now.log.filter(entry => entry.is_report()) == was.log.filter(entry => entry.is_report())
+}
+
+// The log has gained this answer about the sign, or nothing if there's no answer or no sign due.
+spec fn takes_down(answer: Outcome?, today: Date, was: Journal, now: Journal) -> Bool {
+  if answer is some(outcome) and was.sign is some(held) and held.written != today {
+    step = was.roads.stops[held.stop].step
+    now.log == was.log + [Entry { date: today, event: :report(outcome), stop: held.stop, step }]
+  } else {
+    now.log == was.log
+  }
+}
