@@ -17,12 +17,34 @@ pub fn of(log: [Entry]) -> List<Week> {
     every entry in week.entries { log.has(entry) and entry.date.monday() == week.monday }
   }
 
+  // Each week is told once, and has exactly the entries that are dated in it.
+  claim every at in 1..result.size {
+    result[at - 1].monday.day_number() < result[at].monday.day_number()
+  }
+
+  claim every week in result {
+    is_permutation(week.entries, log.filter(entry => entry.date.monday() == week.monday))
+  }
+
   in_order = log.sorted_by(entry => entry.date.day_number())
   var weeks = List<Week>()
   for at, entry in in_order {
     invariant every event: Event {
       weeks.sum(week => week.entries.count(told => told.event == event))
         == in_order[..at].count(told => told.event == event)
+    }
+
+    invariant every i in 0..weeks.size {
+      every j in 0..i { weeks[j].monday.day_number() < weeks[i].monday.day_number() }
+    }
+
+    invariant (at == 0) == weeks.is_empty()
+    invariant if at > 0 {
+      weeks[weeks.size - 1].monday == in_order[at - 1].date.monday()
+    }
+
+    invariant every week in weeks {
+      week.entries == in_order[..at].filter(told => told.date.monday() == week.monday)
     }
 
     monday = entry.date.monday()
@@ -33,16 +55,34 @@ pub fn of(log: [Entry]) -> List<Week> {
     }
   }
 
+  prove every week in weeks {
+    is_permutation(week.entries, log.filter(entry => entry.date.monday() == week.monday))
+  } by {
+    permutation_filter(in_order, log, entry => entry.date.monday() == week.monday)
+  }
+
   weeks
 }
 
 // Counts the days with no entry, from the journal's first day until yesterday.
 pub fn Week.quiet_days(self, first_day: Date, today: Date) -> Int {
+  spec days = range_list(@monday.day_number(), @monday.day_number() + 7)
+  claim result == days.count(number => is_quiet(number, @entries, first_day, today))
+
   start = @monday.day_number()
   var quiet = 0
-  for number in max(start, first_day.day_number())..min(start + 7, today.day_number()) {
+  for number in start..start + 7 {
+    invariant quiet
+      == range_list(start, number).count(past => is_quiet(past, @entries, first_day, today))
+
+    if not first_day.day_number() <= number < today.day_number() { continue }
     if not @entries.any(entry => entry.date.day_number() == number) { quiet += 1 }
   }
 
   quiet
+}
+
+spec fn is_quiet(number: Int, entries: [Entry], first_day: Date, today: Date) -> Bool {
+  time.epoch_day(first_day) <= number < time.epoch_day(today)
+    and every entry in entries { time.epoch_day(entry.date) != number }
 }
