@@ -25,6 +25,32 @@ test "the journal is kept under the home folder" with scenarios {
   })
 }
 
+test "XDG_DATA_HOME comes before the home folder" with scenarios {
+  with_tool(() => {
+    expect run_command("XDG_DATA_HOME=data HOME=ann TZ=UTC", input: first_visit).exit_code == 0
+    expect read_file("data/hitch/journal.json") is not none
+    expect read_file("ann/.local/share/hitch/journal.json") is none
+  })
+}
+
+test "a wrong option exits with 2" with scenarios {
+  with_tool(() => {
+    wrong = each("--journal j --today 2027-02-30", "--journal j --far", "--journal j atlas")
+    expect run_command(wrong, input: first_visit).exit_code == 2
+    expect read_file("j/journal.json") is none
+  })
+}
+
+test "a page that's named as an argument changes nothing" with scenarios {
+  with_tool(() => {
+    _ = run_command(monday, input: first_visit)
+    saved = read_file("j/journal.json")
+    (view, text) = each(("map", "[>] 2. Write"), ("pace", "your pace yet"), ("story", "Week 1"))
+    expect run_command("--journal j --today 2027-02-01 {view}", input: "no\n").stdout.contains(text)
+    expect read_file("j/journal.json") == saved
+  })
+}
+
 test "a sign that goes up as input ends is dated by the local clock" with scenarios {
   with_tool(() => {
     // It's 09:00 UTC on 1 March, which is 23:00 in this zone.

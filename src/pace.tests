@@ -1,13 +1,22 @@
 import ./helpers { a_step, day }
 import ./journal { Outcome }
+import ./page { Page }
+import ./views
 
 // Adds steps toward stop 0, and reports on each. None is left unfinished.
-fn Journal.live(edit self, times: Int, distance: Distance, kind: Kind, outcome: Outcome) {
+fn Journal.live(
+  edit self,
+  times: Int,
+  distance: Distance,
+  kind: Kind,
+  outcome: Outcome,
+  on: Int = 1,
+) {
   for _ in 0..times {
-    id = @add_nearer(0, a_step("Step {@log.size}", distance, kind), day(0))
-    @hold(id, day(0))
-    @report(id, outcome, day(1))
-    if outcome is not :ride { @drop(id, day(1)) }
+    id = @add_nearer(0, a_step("Step {@log.size}", distance, kind), day(on - 1))
+    @hold(id, day(on - 1))
+    @report(id, outcome, day(on))
+    if outcome is not :ride { @drop(id, day(on)) }
   }
 }
 
@@ -73,4 +82,27 @@ test "the kind that gets rides is chosen" (liked: Kind, avoided: Kind) {
 
 test "a tie goes to the newest stop" {
   expect chosen_among(hopeful(), [a_step("A"), a_step("B")]).words == "B"
+}
+
+test "silent days between the reports change nothing that's learned" (
+  reports: List<(Distance, Kind, Outcome, u8)>,
+) {
+  var daily = hopeful(), with_gaps = hopeful(), on = 0
+  for number, (distance, kind, outcome, gap) in reports {
+    on += 1 + Int(gap)
+    daily.live(1, distance, kind, outcome, number + 1)
+    with_gaps.live(1, distance, kind, outcome, on)
+  }
+
+  var choices = List<Step>()
+  for distance in Distance.all {
+    choices.extend(Kind.all.map(kind => a_step("Next", distance, kind)))
+  }
+
+  expect chosen_among(with_gaps, choices) == chosen_among(daily, choices)
+
+  var daily_page = Page.new(), gaps_page = Page.new()
+  views.habits(daily, edit daily_page)
+  views.habits(with_gaps, edit gaps_page)
+  expect gaps_page == daily_page
 }

@@ -1,5 +1,5 @@
 #!/bin/sh
-# Visits a journal of 60 years, with a new step and a ride on 28 days of every month.
+# Visits a journal of 60 years, with a new step, a wait and a ride on 28 days of every month.
 set -eu
 
 mkdir -m 700 trip
@@ -15,6 +15,7 @@ BEGIN {
   for (n = 0; n < days; n++) {
     date = sprintf("%d-%02d-%02d", 2000 + int(n / 336), int(n / 28) % 12 + 1, n % 28 + 1)
     entry(date, "\"nearer\"", n + 1)
+    entry(date, "{\"report\":\"stall\"}", n + 1)
     entry(date, "{\"report\":\"ride\"}", n + 1)
   }
   print "]}"
@@ -23,4 +24,4 @@ BEGIN {
 printf 'nearer 1\nOne more\n1\n1\n' | "$PROGRAM" --journal trip --today 2060-01-01 > out
 printf 'no\n\ndid\nmap\npace\nstory\n' | "$PROGRAM" --journal trip --today 2060-01-02 > out
 grep -qF '[x] 20162. One more' out
-grep -qF 'In all: 20,161 rides, 1 wait.' out
+grep -qF 'In all: 20,161 rides, 20,161 waits.' out
