@@ -76,6 +76,14 @@ pub fn Journal.step(self, id: StopId) -> read Step { @roads.stops[id].step }
 pub fn Journal.is_worn_out(self, words: Str) -> Bool { @worn_out.has(key_of(words)) }
 
 pub fn Journal.can_offer(self, id: StopId) -> Bool {
+  // Other claims are stated by this function, so it mustn't turn down a stop for any other reason.
+  spec stops = @roads.stops
+  claim result
+    == (0 <= id < stops.size
+      and stops[id].status is :ahead
+      and not stalled_twice(@log, stops[id].step.key())
+      and every stop in stops { stop.toward != id or stop.status is not :ahead })
+
   @roads.is_clear(id) and not @is_worn_out(@step(id).words)
 }
 
