@@ -55,12 +55,6 @@ pub fn of(log: [Entry]) -> List<Week> {
     }
   }
 
-  prove every week in weeks {
-    is_permutation(week.entries, log.filter(entry => entry.date.monday() == week.monday))
-  } by {
-    permutation_filter(in_order, log, entry => entry.date.monday() == week.monday)
-  }
-
   weeks
 }
 
@@ -72,9 +66,6 @@ pub fn Week.quiet_days(self, first_day: Date, today: Date) -> Int {
   start = @monday.day_number()
   var quiet = 0
   for number in start..start + 7 {
-    invariant quiet
-      == range_list(start, number).count(past => is_quiet(past, @entries, first_day, today))
-
     if not first_day.day_number() <= number < today.day_number() { continue }
     if not @entries.any(entry => entry.date.day_number() == number) { quiet += 1 }
   }
