@@ -163,6 +163,13 @@ test "arriving asks for the next hope" {
   expect answer.contains("You've arrived") and answer.contains("Where do you hope")
 }
 
+test "arriving by small steps doesn't teach the journal to ask for huge ones" {
+  var talk = Talk.begin(Journal.new(), day(0))
+  _ = talk.tell(["Tidy the house", "Wash a cup", "1", "5"])
+  expect talk.return_after(1, ["yes", "did", "Write a novel"]).contains("takes about an hour")
+  expect talk.tell(["pace"]).contains("Your stride is a few minutes.")
+}
+
 test "looking at a page changes nothing, and the question is asked again" {
   var talk = first_day()
   _ = talk.return_after(1, [])
