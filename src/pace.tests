@@ -36,6 +36,12 @@ fn chosen_distance(book: Journal) -> Distance {
   chosen_among(book, Distance.all.map(distance => a_step(distance.name, distance))).distance
 }
 
+fn pace_page(book: Journal) -> Page {
+  var said = Page.new()
+  views.habits(book, edit said)
+  said
+}
+
 expect choose(Journal.new()) is none
 expect chosen_distance(hopeful()) == :minutes
 
@@ -100,9 +106,24 @@ test "silent days between the reports change nothing that's learned" (
   }
 
   expect chosen_among(with_gaps, choices) == chosen_among(daily, choices)
+  expect pace_page(with_gaps) == pace_page(daily)
+}
 
-  var daily_page = Page.new(), gaps_page = Page.new()
-  views.habits(daily, edit daily_page)
-  views.habits(with_gaps, edit gaps_page)
-  expect gaps_page == daily_page
+test "sizes and kinds are learned only from steps that the writer described" (
+  reports: List<(Distance, Kind, Outcome, Outcome?)>,
+) {
+  var steps_alone = hopeful(), with_hopes = hopeful()
+  for (distance, kind, outcome, on_a_hope) in reports {
+    // The writer is never asked for a destination's size.
+    if on_a_hope is some(answer) {
+      id = with_hopes.add_hope(a_step("Hope {with_hopes.log.size}", :longer), day(0))
+      with_hopes.hold(id, day(0))
+      with_hopes.report(id, answer, day(1))
+    }
+
+    steps_alone.live(1, distance, kind, outcome)
+    with_hopes.live(1, distance, kind, outcome)
+  }
+
+  expect pace_page(with_hopes) == pace_page(steps_alone)
 }
