@@ -38,6 +38,8 @@
 - The next sign is chosen from the last 30 reports, by how often each size and kind got a ride. It
   leans a size farther after a ride, unless that size keeps stalling, and nearer after a stall. A tie
   goes to the newest stop.
+- Reports on a destination aren't among those 30, since the writer never gives it a size. A stall on
+  one still leans the next sign nearer.
 - A line that's only a command, or only yes or no, is never taken as the words of a step.
 - `undo` goes back up to 20 changes, within one visit.
 - One conversation can be open on a journal at a time. A second exits with 1, as does a journal that

@@ -36,7 +36,7 @@ fn Talk.act(edit self, action: Action, number: Int?) {
     :nearer => @question = :words(:nearer(id))
 
     // Another road to a destination is just another stop on the way to it.
-    :road if @book.roads.stops[id].toward is none => @question = :words(:nearer(id))
+    :road if @book.roads.is_destination(id) => @question = :words(:nearer(id))
     :road => @question = :words(:detour(id))
     :reword => @question = :words(:reword(id))
     :did => @report(id, :ride)

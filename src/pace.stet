@@ -12,11 +12,24 @@ pub const remembered_reports = 30
 const even_chance = 50
 const worth_a_try = 25
 
-pub type Pace { recent: List<Entry> }
-
-pub fn Pace.of(log: [Entry]) -> Pace {
-  Pace { recent: copy log.filter(entry => entry.is_report()).last_items(remembered_reports) }
+pub type Pace {
+  recent: List<Entry>,
+  was_hope_too_far: Bool,  // the last report was a stall on a destination
 }
+
+// The writer never says how far off a destination is, so its reports count toward no size.
+pub fn Pace.of(book: Journal) -> Pace {
+  reports = book.log.filter(entry => entry.is_report())
+  on_steps = reports.filter(entry => not book.roads.is_destination(entry.stop))
+  Pace {
+    recent: copy on_steps.last_items(remembered_reports),
+    was_hope_too_far: reports.last() is some(last)
+      and last.event is :report(:stall)
+      and book.roads.is_destination(last.stop),
+  }
+}
+
+pub fn Pace.is_unknown(self) -> Bool { @recent.is_empty() }
 
 pub fn Pace.at_distance(self, distance: Distance) -> Tally {
   Tally.of(@recent.filter(entry => entry.step.distance == distance))
@@ -62,14 +75,11 @@ pub fn Pace.best_kind(self) -> Kind? {
 
 // The distance to try next: nearer after a stall, and farther after a ride.
 pub fn Pace.aim(self) -> Distance {
+  if @was_hope_too_far { return @aim_after_stall(:longer) }
   last = @recent.last() else return :minutes
   tried = last.step.distance
   match last.event {
-    :report(:stall) => {
-      nearer = tried.nearer() else return tried
-      usual = @stride() else Distance.hour
-      if nearer.is_beyond(usual) { usual } else { nearer }
-    }
+    :report(:stall) => @aim_after_stall(tried)
     :report(:ride) => {
       farther = tried.farther() else return tried
       if @stride() is some(usual) and usual.is_beyond(tried) { return usual }
@@ -77,6 +87,12 @@ pub fn Pace.aim(self) -> Distance {
     }
     else => tried
   }
+}
+
+fn Pace.aim_after_stall(self, tried: Distance) -> Distance {
+  nearer = tried.nearer() else return tried
+  usual = @stride() else Distance.hour
+  if nearer.is_beyond(usual) { usual } else { nearer }
 }
 
 // Chances alone would always favor the smallest step, so being far from the aim counts heavily.
@@ -92,7 +108,7 @@ pub fn choose(book: Journal) -> StopId? {
     every id in 0..book.roads.stops.size { not book.can_offer(id) }
   }
 
-  learned = Pace.of(book.log)
+  learned = Pace.of(book)
   var best: StopId? = none, best_appeal = 0
   for id in 0..book.roads.stops.size {
     if not book.can_offer(id) { continue }

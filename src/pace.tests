@@ -61,11 +61,19 @@ test "someone who has had no ride yet isn't asked for more than an hour" {
   expect chosen_distance(book) == :hour
 }
 
+test "a stall on the destination itself aims back at the writer's stride" {
+  var book = hopeful()
+  book.live(1, :hour, :make, :ride)
+  book.hold(0, day(1))
+  book.report(0, :stall, day(2))
+  expect chosen_distance(book) == :hour
+}
+
 test "a size that keeps stalling is left alone, until those stalls are long past" {
   var book = hopeful()
   book.live(2, :day, :make, :stall)
   book.live(10, :hour, :make, :ride)
-  expect chosen_distance(book) == :hour and Pace.of(book.log).stride() == :hour
+  expect chosen_distance(book) == :hour and Pace.of(book).stride() == :hour
   book.live(20, :hour, :make, :ride)
   expect chosen_distance(book) == :day
 }
@@ -82,7 +90,7 @@ test "the kind that gets rides is chosen" (liked: Kind, avoided: Kind) {
   var book = hopeful()
   book.live(2, :hour, avoided, :stall)
   book.live(2, :hour, liked, :ride)
-  expect Pace.of(book.log).best_kind() == liked
+  expect Pace.of(book).best_kind() == liked
   expect chosen_among(book, [a_step("A", :hour, liked), a_step("B", :hour, avoided)]).words == "A"
 }
 

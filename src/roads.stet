@@ -29,6 +29,7 @@ pub fn Roads.new() -> Roads { Roads {} }
 
 pub fn Roads.has(self, id: StopId) -> Bool { 0 <= id < @stops.size }
 pub fn Roads.is_ahead(self, id: StopId) -> Bool { @has(id) and @stops[id].status is :ahead }
+pub fn Roads.is_destination(self, id: StopId) -> Bool { @stops[id].toward is none }
 
 // Whether the writer could set out for this stop now.
 pub fn Roads.is_clear(self, id: StopId) -> Bool {

@@ -74,7 +74,7 @@ fn is_routine(entries: [Entry], at: Size) -> Bool {
 
 fn what_happened(book: Journal, entry: Entry) -> Text {
   place = entry.step.quoted()
-  is_destination = book.roads.stops[entry.stop].toward is none
+  is_destination = book.roads.is_destination(entry.stop)
   ways: List<Text> = match entry.event {
     :hope => ["you wrote {place} on a piece of cardboard, and walked out to the road"]
     :nearer => [

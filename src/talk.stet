@@ -133,7 +133,7 @@ fn Talk.ask(edit self) {
     :words(:nearer(id)) => {
       @said.say("What's a stop on the way to {@quoted(id)}? {@advice()}")
       @said.say(
-        if @book.roads.stops[id].toward is none {
+        if @book.roads.is_destination(id) {
           "(Write it, or say did if you've arrived. Enter leaves it.)"
         } else {
           "(Write it, or say road for another road, reword or did. Enter leaves it.)"
@@ -151,7 +151,7 @@ fn Talk.ask(edit self) {
 }
 
 fn Talk.advice(self) -> Text {
-  learned = Pace.of(@book.log)
+  learned = Pace.of(@book)
   size = "Look for one that takes {learned.aim().label}"
   kind = learned.best_kind() else return "{size}."
   "{size}. Lately, {kind.label} gets you rides."
@@ -251,7 +251,7 @@ fn Talk.aim_farther(edit self, reached: StopId) {
   }
 
   @said.say("{page.one_of(cheers, @book.log.size)} {@quoted(reached)} is behind you.")
-  is_too_far = @book.step(next).distance.is_beyond(Pace.of(@book.log).aim())
+  is_too_far = @book.step(next).distance.is_beyond(Pace.of(@book).aim())
   if @book.roads.is_clear(next) and (is_too_far or not @book.can_offer(next)) {
     @question = :words(:nearer(next))
   } else {
@@ -272,7 +272,7 @@ fn Talk.answer_words(edit self, purpose: Purpose, line: Str) {
     return @said.say("Those words have stood by the road twice already. Try different ones.")
   }
 
-  if purpose is :reword(id) and @book.roads.stops[id].toward is none {
+  if purpose is :reword(id) and @book.roads.is_destination(id) {
     return @write(purpose, Step { ..@book.step(id), words: line })
   }
 

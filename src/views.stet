@@ -52,11 +52,13 @@ fn map_row(book: Journal, id: StopId, depth: Int) -> Text {
 }
 
 pub fn habits(book: Journal, edit said: Page) {
-  if not book.log.any(entry => entry.is_report()) {
-    return said.say("I don't know your pace yet. Until you report, I'll favor small steps.")
+  learned = Pace.of(book)
+  if learned.is_unknown() {
+    return said.say(
+      "I don't know your pace yet. Until you report on a nearer stop, I'll favor small steps."
+    )
   }
 
-  learned = Pace.of(book.log)
   said.say("YOUR PACE, going by your latest reports (up to {pace.remembered_reports})")
   records = Distance.all.map(distance => (distance.label, learned.at_distance(distance)))
     + Kind.all.map(kind => (kind.label, learned.of_kind(kind)))
