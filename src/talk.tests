@@ -99,6 +99,14 @@ test "a step that stalled twice isn't offered again, and can't be written again"
   expect talk.book.sign is none
 }
 
+test "one stall each on 15k and 1.5k retires neither" {
+  var talk = Talk.begin(Journal.new(), day(0))
+  _ = talk.tell(["Run a marathon", "Run 15k", "2", "4"])
+  _ = talk.return_after(1, ["no", "Run 1.5k", "1", "4"])
+  expect not talk.return_after(1, ["no"]).contains("That's twice")
+  expect talk.book.worn_out.is_empty()
+}
+
 test "a sign can't stall on the day it's written" {
   var talk = first_day()
   expect talk.tell(["no"]).contains("until tomorrow") and talk.book == first_day().book
