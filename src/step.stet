@@ -34,14 +34,35 @@ pub fn Step.effort(self) -> Text {
 // Two steps with the same key count as the same step, however they were typed.
 pub fn Step.key(self) -> Text { key_of(@words) }
 
-// Leaves out case, spacing and the punctuation of a sentence.
+// Leaves out case, spacing and the punctuation of a sentence, but keeps each number as it is.
 pub fn key_of(words: Str) -> Text {
-  unicode.split_where(unicode.name_key(words), is_filler).join("")
+  visible = unicode.split_where(unicode.name_key(words), unicode.is_default_ignorable).join("")
+  var key = "", rest = visible[..]
+  while not rest.is_empty() {
+    (gap, after_gap) = unicode.split_prefix_where(rest, is_filler)
+    (word, after_word) = unicode.split_prefix_where(after_gap, c => not is_filler(c))
+    key.add(kept_of_gap(key, gap, word))
+    key.add(word)
+    rest = after_word
+  }
+
+  key
+}
+
+// What's needed of the gap before a word, so that 1.5, 1-5 and .15 don't all become 15.
+fn kept_of_gap(before: Str, gap: Str, word: Str) -> Text {
+  (digits, _) = unicode.split_prefix_where(word, unicode.is_digit)
+  (_, digits_before) = unicode.split_suffix_where(before, unicode.is_digit)
+  if digits.is_empty() { return "" }
+  if gap.ends_with(" .") or (gap == "." and before.is_empty()) { return " ." }
+
+  is_thousands = gap == "," and digits.char_count() == 3
+  if digits_before.is_empty() or is_thousands { return "" }
+  if gap is "." | "," | ":" | "/" { gap } else { " " }
 }
 
 fn is_filler(c: Char) -> Bool {
   c.is_space()
-    or unicode.is_default_ignorable(c)
     or c is '.' | ',' | ';' | ':' | '!' | '?' | '-' | '\'' | '"' | '(' | ')'
     or c is '…' | '–' | '—' | '‘' | '’' | '“' | '”' | '。' | '、' | '！' | '？'
 }
