@@ -235,6 +235,13 @@ test "a step that stalled twice goes back up only in new words" {
   expect talk.sign_words() == "Write a bad page"
 }
 
+test "punctuation that isn't English doesn't bring back a step that stalled twice" {
+  var talk = Talk.begin(Journal.new(), day(0))
+  _ = talk.tell(["Vivir en Lima", "Llama a Ana", "1", "3"])
+  _ = talk.return_after(1, ["no", ""])
+  expect talk.return_after(1, ["no", "reword", "¡Llama a Ana!"]).contains("Try different ones")
+}
+
 test "dropping a destination moves the sign to one that's still wanted" {
   var talk = first_day()
   _ = talk.tell(["hope", "See Kyoto", "Price a ticket", "1", "5", "drop 1"])
