@@ -23,3 +23,14 @@ test "the same amount is the same step, however it's typed" (thousands: u32, low
   expect key_of("Scene {low}: {high} lines") == key_of("Scene {low} ({high} lines)")
   expect key_of("Read p.{low}") == key_of("Read p {low}")
 }
+
+test "no mark of punctuation in any script makes a new step, unless it stands for a word" {
+  bounds = unicode.category_ranges("P") else panic("Unicode has a category for punctuation")
+  for range in bounds.chunks(2) {
+    for code in range[0]..=range[1] {
+      mark = Char.of(u32(code)) else panic("punctuation is made of characters")
+      is_same = key_of("{mark}Call{mark} Sam{mark}") == key_of("Call Sam")
+      expect (mark, is_same) == (mark, mark is not '#' | '%' | '&' | '@')
+    }
+  }
+}
