@@ -4,7 +4,8 @@
 - **How often is "repeatedly"?** Taken as twice.
 - **When has a step changed?** Taken strictly: its words have to change. A new size, a finished
   nearer stop, or other capitals and punctuation don't make it a new step. Other numbers do, so
-  "Run 1.5k" isn't "Run 15k". But "1,000" is "1000", and "1-5" is "1, 5".
+  "Run 1.5k" isn't "Run 15k". But "1,000" is "1000", and "1-5" is "1, 5". Symbols, and the marks
+  `#`, `%`, `&` and `@`, count as words.
 - **Is moving without finishing a step?** It can be reported. It is counted apart from the finished
   steps, and is never a stall.
 

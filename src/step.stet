@@ -61,10 +61,10 @@ fn kept_of_gap(before: Str, gap: Str, word: Str) -> Text {
   if gap is "." | "," | ":" | "/" { gap } else { " " }
 }
 
+// Some marks stand for words, as in "Learn C#" and "Save 10%".
 fn is_filler(c: Char) -> Bool {
-  c.is_space()
-    or c is '.' | ',' | ';' | ':' | '!' | '?' | '-' | '\'' | '"' | '(' | ')'
-    or c is '…' | '–' | '—' | '‘' | '’' | '“' | '”' | '。' | '、' | '！' | '？'
+  is_punctuation = unicode.category(c).label.starts_with("P")
+  c.is_space() or (is_punctuation and c is not '#' | '%' | '&' | '@')
 }
 
 // Returns a typed line with single spaces, and with nothing that could control a terminal.
