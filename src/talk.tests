@@ -263,6 +263,12 @@ test "a ride that wasn't on the sign counts once, and the sign is still asked ab
   expect talk.tell(["story"]).contains("In all: 1 ride.")
 }
 
+test "after a word about another stop, the day's question names its own" {
+  var talk = first_day()
+  _ = talk.tell(["nearer 1", "Join a class", "2", "2"])
+  expect talk.return_after(1, ["did 3"]).contains(`is behind you. Did you get to "Write a page"?`)
+}
+
 test "a number that isn't on the map is refused" {
   var talk = first_day()
   expect talk.tell([each("drop 0", "drop 3", "drop -9223372036854775808")]).contains("Which stop?")
