@@ -55,7 +55,11 @@ fn Player.read_page(edit self) {
     if paragraph.contains("|") { @check_drawing(at) }
   }
 
-  if @sees("did you get there?") { expect @record.due(@today) is not none }
+  if @sees("did you get") {
+    due = @record.due(@today) else panic("a report was asked for, and none is due")
+    expect @sees("did you get to \"town {@record.word_of(due)}\"?")
+  }
+
   @checked = @record
 }
 
@@ -110,12 +114,12 @@ fn Player.come_back(edit self) {
   @earlier.clear()
   @read_page()
   expect @sees("|") == (@record.sign is not none)
-  expect @sees("did you get there?") == (@record.due(@today) is not none)
+  expect @sees("did you get") == (@record.due(@today) is not none)
 }
 
 // Answers for the sign, whether or not it's time to. Any other question is left first.
 fn Player.answer(edit self) {
-  if not (@sees("did you get there?") or @sees("(map, story, help or quit)")) { @say("") }
+  if not (@sees("did you get") or @sees("(map, story, help or quit)")) { @say("") }
   answer = ["yes", "some", "no", "no", ""][@rng.below(5)]
   @record.answer(answer, @today)
   @say(answer)
