@@ -125,10 +125,13 @@ fn Talk.ask(edit self) {
       if @book.sign is none { @show_sign() }
       @said.say("(map, story, help or quit)")
     }
-    :moved => @said.say(
-      "Did you get there? Say yes, some if you moved part of the way, or no. Press Enter if "
-        + "you'd rather not say."
-    )
+    :moved => {
+      id = @book.due(@today) else panic("the day's question is about a sign that's due")
+      @said.say(
+        "Did you get to {@quoted(id)}? Say yes, some if you moved part of the way, or no. Press "
+          + "Enter if you'd rather not say."
+      )
+    }
     :words(:hope) => @said.say("Where do you hope to get to? It can be as far off as you like.")
     :words(:nearer(id)) => {
       @said.say("What's a stop on the way to {@quoted(id)}? {@advice()}")

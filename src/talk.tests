@@ -70,8 +70,7 @@ fn Talk.return_after(edit self, days: Int, lines: [Str]) -> Text {
 test "the next day's visit asks about the sign" {
   var talk = first_day()
   opening = talk.return_after(1, [])
-  expect opening.contains("Your sign from 4 January 2027")
-    and opening.contains("Did you get there?")
+  expect opening.contains("Your sign from 4 January 2027") and opening.contains("Did you get to")
 }
 
 test "a stall asks for a nearer stop, and its ride aims farther again" {
@@ -117,7 +116,7 @@ test "a sign can't stall on the day it's reworded" {
   _ = talk.tell(["Run a marathon", "Run 5k", "2", "4"])
   answer = talk.return_after(1, ["reword", "Run 1k", "1", "4"])
   expect answer.contains("Your sign for tomorrow: +------------+ | RUN 1K |")
-  expect not answer.contains("Did you get there?")
+  expect not answer.contains("Did you get to")
   expect talk.tell([each("no", "some")]).contains("until tomorrow")
   expect not talk.book.log.any(entry => entry.is_report())
 
@@ -132,13 +131,13 @@ test "a destination on the sign can't stall on the day it's reworded" {
 
 test "rewording another stop leaves the day's question" {
   var talk = first_day()
-  expect talk.return_after(1, ["reword 1", "Write a novella"]).contains("Did you get there?")
+  expect talk.return_after(1, ["reword 1", "Write a novella"]).contains("Did you get to")
 }
 
 test "silence changes nothing, however long it lasts" {
   var talk = first_day()
   expect talk.return_after(each(3, 4000), []).contains("nothing to make up")
-  expect not talk.tell([each("", "skip")]).contains("Did you get there?")
+  expect not talk.tell([each("", "skip")]).contains("Did you get to")
   talk.end(talk.today)
   expect talk.book == first_day().book
 }
@@ -152,16 +151,16 @@ test "one no after a long silence is one stall" {
 test "a terminal that's left open overnight takes the next day's report" {
   var talk = first_day()
   talk.hear("", day(1))
-  expect talk.heard().contains("Did you get there?")
+  expect talk.heard().contains("Did you get to")
   expect talk.tell(["some"]).contains("Your sign for tomorrow")
   expect talk.book.log[2].event == :report(:partway) and talk.book.log[2].date == day(1)
 }
 
 test "a sign from a clock that ran ahead isn't asked about once its own day comes" {
   var talk = first_day()
-  expect talk.return_after(-1, []).contains("Did you get there?")
+  expect talk.return_after(-1, []).contains("Did you get to")
   talk.hear(each("map", "undo", "pick 1"), day(0))
-  expect not talk.heard().contains("Did you get there?")
+  expect not talk.heard().contains("Did you get to")
 }
 
 test "arriving asks for the next hope" {
@@ -189,7 +188,7 @@ test "looking at a page changes nothing, and the question is asked again" {
     ("help", "leave for today"),
   )
   answer = talk.tell([command])
-  expect answer.contains(heading) and answer.contains("Did you get there?")
+  expect answer.contains(heading) and answer.contains("Did you get to")
   expect talk.book == first_day().book
 }
 
@@ -202,7 +201,7 @@ test "a report that was a slip can be taken back" {
   var talk = first_day()
   _ = talk.return_after(1, ["no", "Write a line", "1", "1"])
   expect talk.tell(["undo"]).contains("What's a stop") and talk.book.roads.stops.size == 2
-  expect talk.tell(["undo"]).contains("Did you get there?") and talk.book == first_day().book
+  expect talk.tell(["undo"]).contains("Did you get to") and talk.book == first_day().book
   expect talk.tell(["undo"]).contains("nothing to take back")
 }
 
@@ -259,7 +258,7 @@ test "the writer can pick any stop that has nothing before it" {
 test "a ride that wasn't on the sign counts once, and the sign is still asked about" {
   var talk = first_day()
   _ = talk.tell(["nearer 1", "Join a class", "2", "2"])
-  expect talk.return_after(1, ["did 3", "did 3"]).contains("Did you get there?")
+  expect talk.return_after(1, ["did 3", "did 3"]).contains("Did you get to")
   expect talk.tell(["story"]).contains("In all: 1 ride.")
 }
 
