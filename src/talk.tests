@@ -205,6 +205,12 @@ test "a report that was a slip can be taken back" {
   expect talk.tell(["undo"]).contains("nothing to take back")
 }
 
+test "undo takes back a report, even once Enter has let the next sign go up" {
+  var talk = first_day()
+  expect talk.return_after(1, [each("yes", "no"), "", "undo"]).contains("Taken back")
+  expect talk.book == first_day().book
+}
+
 test "undo in the middle of a step takes back only that step" {
   var talk = first_day()
   expect talk.return_after(1, ["no", "Wrte a lin", "undo"]).contains("What's a stop")
