@@ -34,13 +34,16 @@ fn Player.new(seed: u32) -> Player {
 
 fn Player.sees(self, text: Str) -> Bool { @page.any(paragraph => paragraph.contains(text)) }
 
-// The caller has already put in the record what this line should change.
+// The caller has already put in the record what this line should change. That alone is the
+// writer's change, and not a sign that the journal goes on to choose.
 fn Player.say(edit self, line: Str) {
-  before = @checked
+  if line != "undo" and @record != @checked {
+    @earlier = copy (@earlier + [@checked]).last_items(20)
+  }
+
   @visit.typed.add("{line}\n")
   @talk.hear(line, day(@today))
   @read_page()
-  if line != "undo" and @record != before { @earlier = copy (@earlier + [before]).last_items(20) }
 }
 
 // Checks all that has just been printed, and the sign that's up afterward.
