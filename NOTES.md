@@ -43,6 +43,7 @@
 - Reports on a destination aren't among those 30, since the writer never gives it a size. A stall on
   one still leans the next sign nearer.
 - A line that's only a command, or only yes or no, is never taken as the words of a step.
-- `undo` goes back up to 20 changes, within one visit.
+- `undo` goes back up to 20 changes, within one visit. A sign that the journal chose isn't a change of
+  its own.
 - One conversation can be open on a journal at a time. A second exits with 1, as does a journal that
   can't be read or saved. A wrong option exits with 2.

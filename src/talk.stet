@@ -80,7 +80,14 @@ pub fn Talk.hear(edit self, typed: Str, today: Date) {
     none => @answer(line)
   }
 
-  if command != :general(:undo) and @book != book { @remember(book, question) }
+  // A sign that the journal put up by itself isn't the writer's change, so undo goes past it.
+  is_change = match command {
+    some(:general(:undo)) => false
+    some(:on_stop(:pick, _)) => @book != book
+    else => @book.log.size != book.log.size
+  }
+
+  if is_change { @remember(book, question) }
 
   // The date may have changed since the question was first asked.
   if @question is :moved and @book.due(today) is none { @question = :nothing }
