@@ -48,3 +48,10 @@ test "reports that were dated out of order go in their own weeks" {
   expect story.contains("2 quiet weeks went by, and the road kept. Week 4, from 25 January 2027: 2")
   expect story.contains("In all: 4 rides, 1 wait.")
 }
+
+test "weeks that haven't come yet aren't told as quiet" {
+  var book = first_week()
+  book.report(book.add_nearer(0, a_step("Go on"), day(16_000)), :ride, day(16_000))
+  expect not told(book, each(0, 13)).contains("quiet week")
+  expect told(book, 14).contains(" 1 quiet week went by")
+}
