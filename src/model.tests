@@ -107,7 +107,7 @@ fn Player.leave(edit self) {
 
 // Starts a visit from what the last one would have saved. The clock is sometimes set back.
 fn Player.come_back(edit self) {
-  gaps = [0, 0, 1, 1, 1, 1, 1, 2, 6, 20, -3]
+  gaps = [0, 0, 1, 1, 1, 1, 1, 2, 6, 20, -3, -20]
   @today += gaps[@rng.below(gaps.size)]
   book = json.decode_saved<Journal>(json.encode(@talk.book))
   expect book == @talk.book

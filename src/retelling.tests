@@ -21,7 +21,7 @@ pub fn check(paragraphs: [Text], record: Record, today: Int) {
   for week in first_week..=last_week {
     in_week = notes.filter(note => note.day.floor_div(7) == week)
     if in_week.is_empty() and week < last_week {
-      quiet_weeks += 1
+      if week < today.floor_div(7) { quiet_weeks += 1 }
       continue
     }
 
