@@ -24,7 +24,7 @@
   asked about until the next day.
 - A "no" after a long absence is one stall, and every report is dated the day it's made.
 - A quiet day is one with no entry, between the first entry and yesterday. The story counts them in
-  each week that has an entry. Other weeks are told as quiet weeks, up to this week or the last entry.
+  each week that has an entry. Other weeks are told as quiet weeks, once they're over.
 - A stall counts against the words, on any stop. A single stall is forgotten once that stop is
   reached, so a daily habit can keep its words.
 - Retired words are worked out from the log whenever the journal is read. A saved sign on such words

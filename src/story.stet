@@ -16,7 +16,7 @@ pub fn tell(book: Journal, today: Date, edit said: Page) {
 
   var previous = first.monday
   for week in chapters {
-    tell_silence(previous, week.monday, edit said)
+    tell_silence(previous, min(week.monday, today.monday()), edit said)
     number = time.days_between(first.monday, week.monday) / 7 + 1
     said.say(
       "Week {number}, from {date_in_words(week.monday)}: {Tally.of(week.entries).in_words()}"

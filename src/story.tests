@@ -43,7 +43,7 @@ test "reports that were dated out of order go in their own weeks" {
     book.report(book.add_nearer(0, a_step("Go on"), day(on)), :ride, day(on))
   }
 
-  story = told(book, 0)
+  story = told(book, 23)
   expect story.contains("Week 1, from 4 January 2027: 2 rides, 1 wait On")
   expect story.contains("2 quiet weeks went by, and the road kept. Week 4, from 25 January 2027: 2")
   expect story.contains("In all: 4 rides, 1 wait.")
