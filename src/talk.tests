@@ -274,6 +274,12 @@ test "after a word about another stop, the day's question names its own" {
   expect talk.return_after(1, ["did 3"]).contains(`is behind you. Did you get to "Write a page"?`)
 }
 
+test "a command that ends with a full stop isn't written down as a hope" {
+  var talk = first_day()
+  expect talk.tell(["hope", "Did 2."]).contains(`"Write a page" is behind you`)
+  expect talk.book.roads.stops.size == 2
+}
+
 test "a number that isn't on the map is refused" {
   var talk = first_day()
   expect talk.tell([each("drop 0", "drop 3", "drop -9223372036854775808")]).contains("Which stop?")
