@@ -80,3 +80,9 @@ expect kind_of(each("3", "ask", "asking someone")) == :ask
 expect command_of("Map") == :general(:map) and command_of("drop 3") == :on_stop(:drop, 3)
 expect command_of("Another road.") == :on_stop(:road, none)
 expect command_of(each("map out the plot", "drop off the form", "Read chapter 3", "3")) is none
+
+test "the punctuation of a sentence changes no command" (action: Action, number: u16?) {
+  line = if number is some(given) { "{action.name} {given}" } else { action.name }
+  typed = each("{line}.", "{line}!", "{line} ?", "\"{line}\"", "¡{line}!", "({line})…")
+  expect command_of(typed) == :on_stop(action, number.map(given => Int(given)))
+}
