@@ -1,6 +1,6 @@
 // Works out what a typed line means.
 import ./journal { Outcome }
-import ./step { Distance, Kind, key_of }
+import ./step { Distance, Kind, key_of, without_closing_marks }
 
 pub table Verb | purpose: Str {
   hope         | "write a new destination"
@@ -29,7 +29,7 @@ pub type Command = general(Verb) | on_stop(Action, number: Int?)
 // A command is one word and perhaps a number, so "map out the plot" can still be a step.
 pub fn command_of(line: Str) -> Command? {
   if line == "?" { return :general(:help) }
-  (start, last_word) = line.cut_last(' ')
+  (start, last_word) = without_closing_marks(line).cut_last(' ')
   if last_word?.to_int() is some(number) { return :on_stop(try action_of(start), number) }
   if action_of(line) is some(action) { return :on_stop(action, none) }
   match key_of(line) {

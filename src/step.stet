@@ -61,6 +61,8 @@ fn kept_of_gap(before: Str, gap: Str, word: Str) -> Text {
   if gap is "." | "," | ":" | "/" { gap } else { " " }
 }
 
+pub fn without_closing_marks(line: Str) -> Str { unicode.split_suffix_where(line, is_filler).0 }
+
 // Some marks stand for words, as in "Learn C#" and "Save 10%".
 fn is_filler(c: Char) -> Bool {
   is_punctuation = unicode.category(c).label.starts_with("P")
