@@ -111,6 +111,19 @@ test "an old journal keeps its retired words, even if their list is lost" with s
   })
 }
 
+test "a journal that's restored while a window is open isn't written over" with scenarios {
+  with_tool(() => {
+    _ = run_command(monday, input: first_visit)
+    process = start_command("--journal j --today 2027-01-05")
+    type_and_wait(process, "", "Did you get to")
+    write_file("j/journal.json", first_layout)
+    process.type_text("some\n")
+    process.close_input()
+    expect process.wait_for_exit(5s) == 1
+    expect run_command("{monday} map").stdout.contains("Run 5k")
+  })
+}
+
 test "a second window is turned away while the first is open" with scenarios {
   with_tool(() => {
     type_and_wait(start_command(monday), "", "Where do you hope")
