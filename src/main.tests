@@ -124,6 +124,28 @@ test "a journal that's restored while a window is open isn't written over" with 
   })
 }
 
+test "no change writes over a file that the conversation hasn't seen" with scenarios {
+  with_tool(() => {
+    _ = run_command("--journal elsewhere --today 2027-01-04", input: first_visit)
+    _ = run_command("--journal elsewhere --today 2027-01-05", input: "yes\n")
+    synced = read_file("elsewhere/journal.json") else panic("the visit saved a journal")
+    replacement = each(synced, copy synced.first_bytes(40))
+
+    // The file is replaced either before or after the conversation's first save.
+    _ = run_command(monday, input: first_visit)
+    process = start_command("--journal j --today 2027-01-05")
+    (typed, answer) = each(("", "Did you get to"), ("some\n", "Part of the way"))
+    type_and_wait(process, typed, answer)
+    write_file("j/journal.json", replacement)
+    printed = process.stdout()
+    process.type_text(each("did\n", "drop 1\n"))
+    process.close_input()
+
+    expect process.wait_for_exit(5s) == 1 and process.stdout() == printed
+    expect read_file("j/journal.json") == replacement
+  })
+}
+
 test "a second window is turned away while the first is open" with scenarios {
   with_tool(() => {
     type_and_wait(start_command(monday), "", "Where do you hope")
