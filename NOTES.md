@@ -47,3 +47,5 @@
   its own.
 - One conversation can be open on a journal at a time. A second exits with 1, as does a journal that
   can't be read or saved. A wrong option exits with 2.
+- If something else changes the file during a conversation, the next change isn't saved, and exits
+  with 1. If the file is just gone, it's saved again.

@@ -49,7 +49,7 @@ fn visit(folder: Path, options: Options) {
 
     // Saving comes first, so that the writer is never told of a change that could still be lost.
     if conversation.book != saved {
-      shelf.save(folder, conversation.book)
+      shelf.save(folder, conversation.book, replacing: saved)
       saved = conversation.book
     }
 
@@ -64,7 +64,7 @@ fn visit(folder: Path, options: Options) {
 }
 
 spec fn is_on_the_shelf(book: Journal) -> Bool {
-  (last shelf.save(_, saved) returned _ and saved == book)
+  (last shelf.save(_, saved, _) returned _ and saved == book)
     or (shelf.save never called and last shelf.load returned loaded and loaded == book)
 }
 

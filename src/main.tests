@@ -146,6 +146,18 @@ test "no change writes over a file that the conversation hasn't seen" with scena
   })
 }
 
+test "a journal that's lost while a window is open is saved again" with scenarios {
+  with_tool(() => {
+    _ = run_command(monday, input: first_visit)
+    process = start_command("--journal j --today 2027-01-05")
+    type_and_wait(process, "", "Did you get to")
+    scenarios.main_host().edit_disk(disk => _ = disk.files.swap_remove("j/journal.json"))
+    expect read_file("j/journal.json") is none
+    type_and_wait(process, "yes\n", "is behind you")
+    expect run_command("{monday} map").stdout.contains("[x] 2. Write a page")
+  })
+}
+
 test "a second window is turned away while the first is open" with scenarios {
   with_tool(() => {
     type_and_wait(start_command(monday), "", "Where do you hope")

@@ -28,6 +28,13 @@ pub fn load(folder: Path) -> Journal {
   }
 }
 
-pub fn save(folder: Path, book: Journal) {
+// The lock doesn't keep out a backup or a sync, so the file may no longer be the one that was read.
+// If it has just gone, there's nothing to lose.
+pub fn save(folder: Path, book: Journal, replacing: Journal) {
+  found = load(folder)
+  if found != replacing and found != Journal.new() {
+    fail error.other("the journal was changed from elsewhere, so that wasn't saved. Start again")
+  }
+
   io.save_private("{folder}/journal.json", json.encode(book))
 }
