@@ -37,27 +37,30 @@ pub fn Step.key(self) -> Text { key_of(@words) }
 // Leaves out case, spacing and the punctuation of a sentence, but keeps each number as it is.
 pub fn key_of(words: Str) -> Text {
   visible = unicode.split_where(unicode.name_key(words), unicode.is_default_ignorable).join("")
-  var key = "", rest = visible[..]
-  while not rest.is_empty() {
-    (gap, after_gap) = unicode.split_prefix_where(rest, is_filler)
-    (word, after_word) = unicode.split_prefix_where(after_gap, c => not is_filler(c))
-    key.add(kept_of_gap(key, gap, word))
-    key.add(word)
-    rest = after_word
+  chars = visible.char_list()
+  var key = "", gap = "", follows_digit = false
+  for at, c in chars {
+    if is_filler(c) {
+      gap.push_char(c)
+      continue
+    }
+
+    if unicode.is_digit(c) and not gap.is_empty() {
+      is_point = gap.ends_with(" .") or (gap == "." and key.is_empty())
+      if is_point { key.add(" .") } else if follows_digit { key.add(digit_joint(gap, chars[at..])) }
+    }
+
+    key.push_char(c)
+    (gap, follows_digit) = ("", unicode.is_digit(c))
   }
 
   key
 }
 
-// What's needed of the gap before a word, so that 1.5, 1-5 and .15 don't all become 15.
-fn kept_of_gap(before: Str, gap: Str, word: Str) -> Text {
-  (digits, _) = unicode.split_prefix_where(word, unicode.is_digit)
-  (_, digits_before) = unicode.split_suffix_where(before, unicode.is_digit)
-  if digits.is_empty() { return "" }
-  if gap.ends_with(" .") or (gap == "." and before.is_empty()) { return " ." }
-
-  is_thousands = gap == "," and digits.char_count() == 3
-  if digits_before.is_empty() or is_thousands { return "" }
+// What's kept of a gap between digits, so that 1.5 and 1-5 don't become 15, while 1,000 is 1000.
+fn digit_joint(gap: Str, rest: [Char]) -> Text {
+  digits = rest.find_where(c => not unicode.is_digit(c)) else rest.size
+  if gap == "," and digits == 3 { return "" }
   if gap is "." | "," | ":" | "/" { gap } else { " " }
 }
 
