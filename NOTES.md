@@ -8,6 +8,10 @@
   `#`, `%`, `&` and `@`, count as words.
 - **Is moving without finishing a step?** It can be reported. It is counted apart from the finished
   steps, and is never a stall.
+- **Can a past visit be corrected?** Taken as no. A wrong report, or one with a wrong date from the
+  clock or `--today`, stays once its visit ends. The alternative is a command that amends the log.
+- **Should rewording the sign skip that day's question?** Taken as yes, even if only its capitals
+  change. The alternative is to ask about the old words first.
 
 ## Rules that must always hold
 1. The step on my sign leads toward a destination that I still want.
