@@ -66,6 +66,38 @@ test "a sign that goes up as input ends is dated by the local clock" with scenar
   })
 }
 
+// Returns what a visit prints on that day of January.
+fn visit_on(date: Int, typed: Str) -> Text {
+  result = run_command("--journal j --today 2027-01-{date.zero_pad(2)}", input: typed)
+  expect result.exit_code == 0
+  result.stdout
+}
+
+test "days when the sign was touched are told with their answers" with scenarios {
+  with_tool(() => {
+    _ = visit_on(4, "Write a novel\nwrite one page\n2\n1\npick\nno\n")
+    expect visit_on(5, "pick 2\nsome\n").count("Your sign from 4 January 2027") == 2
+    expect visit_on(6, "reword\nWrite one page!\n2\n1\nno\n\n").contains("No ride, then.")
+    expect visit_on(7, "reword\nWrite half a page\n1\n1\nno\n").contains("until tomorrow")
+    expect run_command("--journal j --today 2027-01-08 story").stdout.lines() == [
+      `  THE ROAD SO FAR`,
+      "",
+      `  Week 1, from 4 January 2027: 1 stretch on foot, 1 wait`,
+      "",
+      `  On Monday you wrote "Write a novel" on a piece of cardboard, and walked`,
+      `  out to the road. After that the traveler lent you the marker, and you`,
+      `  wrote "write one page". On Tuesday you walked part of the way to "write`,
+      `  one page". On Wednesday you gave an old sign new words, "Write one page!".`,
+      `  After that you waited with "Write one page!", and shared a thermos with`,
+      `  the traveler. On Thursday you gave an old sign new words, "Write half a`,
+      `  page".`,
+      "",
+      `  In all: 1 stretch on foot, 1 wait. The sign now reads "Write half a page".`,
+      "",
+    ]
+  })
+}
+
 test "a step is saved by the time it's confirmed" with scenarios {
   with_tool(() => {
     process = start_command(monday)

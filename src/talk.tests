@@ -129,6 +129,61 @@ test "a destination on the sign can't stall on the day it's reworded" {
   expect talk.return_after(1, ["reword", "Run a mile", "no"]).contains("until tomorrow")
 }
 
+test "picking the stop that's on the sign changes nothing, and the answer is still taken" {
+  var talk = first_day()
+  answer = talk.return_after(1, [each("pick", "pick 2")])
+  expect answer.starts_with("Your sign from 4 January 2027") and answer.contains("Did you get to")
+  expect talk.book == first_day().book
+  expect talk.tell(["undo"]).contains("nothing to take back")
+  expect talk.tell(["some"]).contains("Part of the way")
+}
+
+test "the sign in the same words is still asked about, and is logged as it now reads" {
+  var talk = first_day()
+  answer = talk.return_after(1, ["reword", "write a PAGE!", "1", "4"])
+  expect answer.contains("Your sign from 4 January 2027")
+    and answer.contains(`Did you get to "write a PAGE!"?`)
+
+  _ = talk.tell(["no"])
+  reworded = Step { words: "write a PAGE!", distance: :minutes, kind: :practice }
+  expect talk.book.log[2..].map(entry => (entry.event, entry.step))
+    == [(:reworded, reworded), (:report(:stall), reworded)]
+}
+
+test "a destination on the sign is still asked about in the same words" {
+  var talk = Talk.begin(Journal.new(), day(0))
+  _ = talk.tell(["Run a marathon", ""])
+  expect talk.return_after(1, ["reword", "Run a marathon!", "some"]).contains("Part of the way")
+}
+
+// Each of these leaves the sign of first_day on its stop, in the same words.
+fn each_touch() -> List<Str> { each(["pick 2"], ["reword 2", "Write a page!", "1", "4"]) }
+
+test "touching the sign after Enter doesn't ask again, but an answer is still taken" {
+  var talk = first_day()
+  _ = talk.return_after(1, [""])
+  expect not talk.tell(each_touch()).contains("Did you get to")
+  expect talk.tell(["some"]).contains("Part of the way")
+}
+
+test "touching a sign that's dated today doesn't make it due" {
+  var talk = first_day()
+  if each(false, true) { _ = talk.return_after(1, ["some"]) }
+  expect talk.tell(each_touch()).contains("Your sign for tomorrow")
+  expect talk.tell([each("no", "some")]).contains("until tomorrow")
+}
+
+test "a sign that's changed and then changed back is written anew" {
+  var talk = first_day()
+  _ = talk.tell(["nearer 1", "Join a class", "2", "2"])
+  there_and_back: List<Str> = each(
+    ["pick 3", "pick 2"],
+    ["reword", "Write a line", "2", "1", "reword", "Write a page", "2", "1"],
+  )
+  expect talk.return_after(1, there_and_back).contains("Your sign for tomorrow")
+  expect talk.tell([each("no", "some")]).contains("until tomorrow")
+}
+
 test "rewording another stop leaves the day's question" {
   var talk = first_day()
   expect talk.return_after(1, ["reword 1", "Write a novella"]).contains("Did you get to")
