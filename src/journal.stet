@@ -69,6 +69,9 @@ pub type Journal {
   // Other changes can take the sign down, but can't alter it. These three have claims of their own.
   claim every method except [hold, reword, report] { @sign is none or same_sign(old self, self) }
 
+  // Only a report can use up the day's question about a sign that stays as it is.
+  claim every method except [report] { keeps_the_question(old self, self) }
+
 pub fn Journal.new() -> Journal { Journal {} }
 
 pub fn Journal.step(self, id: StopId) -> read Step { @roads.stops[id].step }
@@ -149,6 +152,7 @@ pub fn Journal.report(edit self, id: StopId, outcome: Outcome, today: Date) {
   claim @log == old @log + [Entry { date: today, event: :report(outcome), stop: id, step: taken }]
   claim (@roads.stops[id].status is :reached) == (outcome is :ride)
   claim asks_nothing_new(old self, self, today)
+  claim outcome is :partway or keeps_the_question(old self, self)
 
   // Only a sign from another day gets a "no" or a "some", and then there's no more to ask today.
   claim if outcome is not :ride {
@@ -196,6 +200,18 @@ spec fn same_sign(was: Journal, now: Journal) -> Bool {
   now.sign is some(held)
     and was.sign == held
     and now.roads.stops[held.stop].step == was.roads.stops[held.stop].step
+}
+
+// Both journals have a sign up on the same stop, in words that count as the same.
+spec fn same_words_are_up(was: Journal, now: Journal) -> Bool {
+  now.sign is some(held)
+    and was.sign?.stop == held.stop
+    and now.roads.stops[held.stop].step.key() == was.roads.stops[held.stop].step.key()
+}
+
+// A sign that's still up in the same words has its date, so it's due on the same days as before.
+pub spec fn keeps_the_question(was: Journal, now: Journal) -> Bool {
+  if same_words_are_up(was, now) { now.sign == was.sign } else { true }
 }
 
 // The writer is asked about a sign only as it stood before today's change.

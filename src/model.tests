@@ -20,6 +20,7 @@ type Player {
   checked: Record = Record {},  // the record as it was at the last page
   earlier: List<Record> = [],   // what undo should go back to
   today: Int = 0,
+  passed_on: Int? = none,  // the day when Enter was pressed at the day's question, in this visit
   stays_overnight: Bool = true,
   visit: Visit = Visit { day: 0 },
   visits: List<Visit> = [],  // those that have ended
@@ -41,6 +42,7 @@ fn Player.say(edit self, line: Str) {
     @earlier = copy (@earlier + [@checked]).last_items(20)
   }
 
+  if line == "" and @sees("did you get") { @passed_on = @today }
   @visit.typed.add("{line}\n")
   @talk.hear(line, day(@today))
   @read_page()
@@ -79,6 +81,11 @@ fn Player.follow_sign(edit self) {
     == @record.sign.map(held => (held.number, day(held.since)))
 }
 
+// Once the writer has finished with a command, a sign that's due is asked about.
+fn Player.check_question(self) {
+  expect @sees("did you get") == (@record.due(@today) is not none and @passed_on != @today)
+}
+
 // A drawing has a heading before it, and says where the stop leads after it.
 fn Player.check_drawing(self, at: Int) {
   held = @record.sign else panic("a sign was drawn, and none should be up")
@@ -115,6 +122,7 @@ fn Player.come_back(edit self) {
   @talk = Talk.begin(book, day(@today))
   @visit = Visit { day: @today }
   @earlier.clear()
+  @passed_on = none
   @read_page()
   expect @sees("|") == (@record.sign is not none)
   expect @sees("did you get") == (@record.due(@today) is not none)
@@ -141,7 +149,8 @@ fn Player.read_story(edit self) {
 }
 
 fn Player.write(edit self, command: Str, number: Int) {
-  word = @rng.below(word_count)
+  keeps_words = command == "reword" and @rng.below(2) == 0
+  word = if keeps_words { @record.word_of(number) } else { @rng.below(word_count) }
   toward = @record.places[number - 1].toward
   @say("{command} {number}")
   words = if @rng.below(2) == 0 { "town {word}" } else { "Town  {word}" }
@@ -153,7 +162,8 @@ fn Player.write(edit self, command: Str, number: Int) {
 
   if command == "reword" and toward is none {
     @record.reword(number, word, @today)
-    return @say(words)
+    @say(words)
+    return @check_question()
   }
 
   @say(words)
@@ -172,6 +182,7 @@ fn Player.write(edit self, command: Str, number: Int) {
   }
 
   @say("{1 + @rng.below(5)}")
+  @check_question()
 }
 
 fn Player.take_turn(edit self) {
@@ -197,6 +208,10 @@ fn Player.take_turn(edit self) {
     6 => {
       @record.pick(number, @today)
       @say("pick {number}")
+      if @record.sign?.number == number {
+        expect @sees("|")
+        @check_question()
+      }
     }
     7 => {
       @record.ride(number, @today)

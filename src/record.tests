@@ -97,11 +97,12 @@ pub fn Record.answer(edit self, answer: Str, today: Int) {
 }
 
 pub fn Record.reword(edit self, number: Int, word: Int, today: Int) {
+  if @sign?.number == number and word != @word_of(number) { @sign = Held { number, since: today } }
   @places[number - 1].word = word
   @note(number, :planning, today)
-  if @sign?.number == number { @sign = Held { number, since: today } }
 }
 
 pub fn Record.pick(edit self, number: Int, today: Int) {
+  if @sign?.number == number { return }
   if @may_be_suggested().has(number) { @sign = Held { number, since: today } }
 }

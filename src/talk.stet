@@ -2,7 +2,7 @@
 part commands
 
 import time { Date }
-import ./journal { Entry, Journal, Outcome }
+import ./journal { Entry, Journal, Outcome, keeps_the_question }
 import ./pace { Pace }
 import ./page { Page }
 import ./reply { Action, Verb }
@@ -67,6 +67,11 @@ pub fn Talk.hear(edit self, typed: Str, today: Date) {
   // An answer to the day's question is written down once, just as it was given.
   claim if old @question is :moved and meant is none {
     takes_down(reply.outcome_of(said), today, old @book, @book)
+  }
+
+  // While the sign stays as it is, no line but an answer or undo changes whether it's due.
+  claim if reply.outcome_of(said) is none and meant != :general(:undo) {
+    keeps_the_question(old @book, @book)
   }
 
   @today = today
