@@ -10,8 +10,6 @@
   steps, and is never a stall.
 - **Can a past visit be corrected?** Taken as no. A wrong report, or one with a wrong date from the
   clock or `--today`, stays once its visit ends. The alternative is a command that amends the log.
-- **Should rewording the sign skip that day's question?** Taken as yes, even if only its capitals
-  change. The alternative is to ask about the old words first.
 
 ## Rules that must always hold
 1. The step on my sign leads toward a destination that I still want.
@@ -20,11 +18,23 @@
 4. My road story counts exactly the steps that I reported.
 5. A day when I said nothing is never counted or described as a failure.
 6. Once the journal has confirmed a step or a report, it's saved.
+7. While the same stop stays on my sign in the same words, nothing but my own answer uses up the
+   day's question.
+8. I can never give a "no" or a "some" to words on the day that they went up, or twice to one sign in
+   a day.
 
 ## Other rules
 - Days follow the local calendar, and weeks begin on Monday.
-- A sign can't get a "no" or a "some" on the day it was written. `did` works at any time.
-- `reword` or `pick` on the sign's own stop writes the sign anew, even in the same words. So it isn't
+- A sign is due on any date but its own, even an earlier one, so that a wrong clock doesn't hold the
+  journal up. So a date that the clock leaves and comes back to can count as a new day.
+- `did` works at any time.
+- `pick` on the sign's own stop shows the sign and changes nothing.
+- `reword` of the sign's stop keeps the sign's date if the words are the same, even with a new size or
+  kind. It's still saved and told in the story, and a later answer is logged against the step as it
+  now reads.
+- After either, a sign that's due is asked about again, unless Enter was pressed at that day's
+  question in this visit.
+- Rewording the sign to different words, or picking another stop, writes the sign anew. So it isn't
   asked about until the next day.
 - A "no" after a long absence is one stall, and every report is dated the day it's made.
 - A quiet day is one with no entry, between the first entry and yesterday. The story counts them in

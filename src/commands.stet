@@ -6,6 +6,8 @@ const changes_to_remember = 20
 
 fn Talk.obey(edit self, verb: Verb) {
   claim verb is :undo or (@book.log == old @book.log and @book.roads == old @book.roads)
+  claim verb is :undo or keeps_the_question(old @book, @book)
+  claim verb is :undo or asks_nothing_new(old @book, @book, old @today)
 
   match verb {
     :hope => @question = :words(:hope)

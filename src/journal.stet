@@ -71,6 +71,7 @@ pub type Journal {
 
   // Only a report can use up the day's question about a sign that stays as it is.
   claim every method except [report] { keeps_the_question(old self, self) }
+  claim every method except [report] { stays_up_while_clear(old self, self) }
 
 pub fn Journal.new() -> Journal { Journal {} }
 
@@ -96,13 +97,13 @@ pub fn Journal.due(self, today: Date) -> StopId? {
   if @sign is some(held) and held.written != today { held.stop } else { none }
 }
 
-// Every suggestion goes through here.
+// Every suggestion goes through here. A stop that's already on the sign keeps its date.
 pub fn Journal.hold(edit self, id: StopId, today: Date) {
   proved require @can_offer(id)
-  claim @sign == Sign { stop: id, written: today }
-  claim @due(today) is none
+  claim @sign == if (old @sign)?.stop == id { old @sign } else { Sign { stop: id, written: today } }
+  claim asks_nothing_new(old self, self, today)
 
-  @sign = Sign { stop: id, written: today }
+  if @sign?.stop != id { @sign = Sign { stop: id, written: today } }
 }
 
 pub fn Journal.add_hope(edit self, step: Step, today: Date) -> StopId {
@@ -123,15 +124,17 @@ pub fn Journal.add_detour(edit self, around: StopId, step: Step, today: Date) ->
   @add(step, @roads.stops[around].toward, :detour, today)
 }
 
-// Rewording the stop on the sign writes the sign anew, so that the new words get their day.
+// Different words for the stop on the sign write the sign anew, so that they get their day.
 pub fn Journal.reword(edit self, id: StopId, step: Step, today: Date) {
   require @roads.is_ahead(id), not @is_worn_out(step.words)
   claim @step(id) == step
-  claim @sign == if (old @sign)?.stop == id { Sign { stop: id, written: today } } else { old @sign }
+  spec is_rewritten = (old @sign)?.stop == id and step.key() != old @step(id).key()
+  claim @sign == if is_rewritten { Sign { stop: id, written: today } } else { old @sign }
   claim asks_nothing_new(old self, self, today)
 
+  is_new_sign = @sign?.stop == id and step.key() != @step(id).key()
   @roads.reword(id, step)
-  if @sign?.stop == id { @sign = Sign { stop: id, written: today } }
+  if is_new_sign { @sign = Sign { stop: id, written: today } }
   @log.push(Entry { date: today, event: :reworded, stop: id, step })
 }
 
@@ -151,8 +154,9 @@ pub fn Journal.report(edit self, id: StopId, outcome: Outcome, today: Date) {
   spec taken = old @step(id)
   claim @log == old @log + [Entry { date: today, event: :report(outcome), stop: id, step: taken }]
   claim (@roads.stops[id].status is :reached) == (outcome is :ride)
+  claim @sign is none or outcome is :partway or same_sign(old self, self)
+  claim outcome is :stall or stays_up_while_clear(old self, self)
   claim asks_nothing_new(old self, self, today)
-  claim outcome is :partway or keeps_the_question(old self, self)
 
   // Only a sign from another day gets a "no" or a "some", and then there's no more to ask today.
   claim if outcome is not :ride {
@@ -211,12 +215,17 @@ spec fn same_words_are_up(was: Journal, now: Journal) -> Bool {
 
 // A sign that's still up in the same words has its date, so it's due on the same days as before.
 pub spec fn keeps_the_question(was: Journal, now: Journal) -> Bool {
-  if same_words_are_up(was, now) { now.sign == was.sign } else { true }
+  now.sign == was.sign or not same_words_are_up(was, now)
 }
 
-// The writer is asked about a sign only as it stood before today's change.
-spec fn asks_nothing_new(was: Journal, now: Journal, today: Date) -> Bool {
-  if now.sign is some(held) { held.written == today or same_sign(was, now) } else { true }
+// A sign doesn't come down while the writer could still set out for its stop.
+spec fn stays_up_while_clear(was: Journal, now: Journal) -> Bool {
+  if was.sign is some(held) and now.sign is none { not now.roads.is_clear(held.stop) } else { true }
+}
+
+// The writer is asked only about a sign that was already due, in the same words.
+pub spec fn asks_nothing_new(was: Journal, now: Journal, today: Date) -> Bool {
+  now.due(today) is none or (now.sign == was.sign and same_words_are_up(was, now))
 }
 
 pub proof fn sign_is_on_a_wanted_open_road(journal: Journal, sign: Sign, other: StopId) {

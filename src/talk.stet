@@ -2,7 +2,7 @@
 part commands
 
 import time { Date }
-import ./journal { Entry, Journal, Outcome, keeps_the_question }
+import ./journal { Entry, Journal, Outcome, asks_nothing_new, keeps_the_question }
 import ./pace { Pace }
 import ./page { Page }
 import ./reply { Action, Verb }
@@ -39,9 +39,18 @@ pub type Talk {
     same_reports(old @book, @book)
   }
 
+  claim every method except [hear, obey, undo, answer, answer_moved, report] {
+    keeps_the_question(old @book, @book)
+  }
+
+  claim every method except [hear, obey, undo, end] {
+    @today == old @today and asks_nothing_new(old @book, @book, @today)
+  }
+
 pub fn Talk.begin(take book: Journal, today: Date) -> Talk {
   // Coming back writes nothing down, however long the writer was away.
   claim result.book.log == old book.log and result.book.roads == old book.roads
+  claim keeps_the_question(old book, result.book) and asks_nothing_new(old book, result.book, today)
 
   var talk = Talk { book, today }
   talk.greet()
@@ -74,6 +83,9 @@ pub fn Talk.hear(edit self, typed: Str, today: Date) {
     keeps_the_question(old @book, @book)
   }
 
+  // No line but undo makes a sign due, whether its words went up today or it's had its answer.
+  claim meant == :general(:undo) or asks_nothing_new(old @book, @book, today)
+
   @today = today
   line = tidy(typed)
   command = reply.command_of(line)
@@ -103,6 +115,7 @@ pub fn Talk.hear(edit self, typed: Str, today: Date) {
 pub fn Talk.end(edit self, today: Date) {
   // Leaving writes nothing down, even with the day's question unanswered.
   claim @book.log == old @book.log and @book.roads == old @book.roads
+  claim asks_nothing_new(old @book, @book, today)
 
   @today = today
   if @question is :distance(_, words) | :kind(_, words, _) {
@@ -185,6 +198,8 @@ fn Talk.answer(edit self, line: Str) {
     same_reports(old @book, @book)
   }
 
+  claim reply.outcome_of(line) is not none or keeps_the_question(old @book, @book)
+
   match @question {
     :nothing | :moved => @answer_moved(line)
     :words(purpose) => @answer_words(purpose, line)
@@ -210,6 +225,7 @@ fn Talk.answer(edit self, line: Str) {
 
 fn Talk.answer_moved(edit self, line: Str) {
   claim takes_down(reply.outcome_of(line), old @today, old @book, @book)
+  claim reply.outcome_of(line) is not none or keeps_the_question(old @book, @book)
 
   if reply.outcome_of(line) is some(outcome) {
     if @book.due(@today) is some(id) { return @report(id, outcome) }
@@ -228,6 +244,7 @@ fn Talk.report(edit self, id: StopId, outcome: Outcome) {
   claim @book.log
     == old @book.log
       + [Entry { date: old @today, event: :report(outcome), stop: id, step: old @book.step(id) }]
+  claim outcome is not :ride or keeps_the_question(old @book, @book)
 
   @book.report(id, outcome, @today)
   match outcome {
@@ -260,6 +277,8 @@ const consolations: List<Text> = [
 const cheers: List<Text> = ["That's a ride!", "Hop in!", "Brake lights, and a door swings open!"]
 
 fn Talk.aim_farther(edit self, reached: StopId) {
+  claim only_fills_the_sign(old @book, @book)
+
   next = @book.roads.stops[reached].toward else {
     @said.say("You've arrived. {@quoted(reached)} was once just marker on cardboard.")
     return @move_on()
@@ -323,6 +342,8 @@ fn Talk.write(edit self, purpose: Purpose, written: Step) {
 
 // Puts up a sign if there's none, and asks for whatever it would take if there's nothing to offer.
 fn Talk.move_on(edit self) {
+  claim only_fills_the_sign(old @book, @book)
+
   @settle()
   if @book.sign is not none { return }
   worn = @book.roads.last_clear() else {
@@ -336,6 +357,8 @@ fn Talk.move_on(edit self) {
 
 // Drops the question, apart from the day's report, and puts up a sign if there's none.
 fn Talk.settle(edit self) {
+  claim only_fills_the_sign(old @book, @book)
+
   @question = if @book.due(@today) is none or @passed_on == @today { :nothing } else { :moved }
   if @book.sign is none and pace.choose(@book) is some(id) {
     @book.hold(id, @today)
@@ -369,6 +392,11 @@ fn Talk.quoted(self, id: StopId) -> Text { @book.step(id).quoted() }
 
 spec fn same_reports(was: Journal, now: Journal) -> Bool {
   now.log.filter(entry => entry.is_report()) == was.log.filter(entry => entry.is_report())
+}
+
+// The map is as it was, and so is the sign if there was one.
+spec fn only_fills_the_sign(was: Journal, now: Journal) -> Bool {
+  now.roads == was.roads and (was.sign is none or now.sign == was.sign)
 }
 
 // The log has gained this answer about the sign, or nothing if there's no answer or no sign due.
