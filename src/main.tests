@@ -98,6 +98,36 @@ test "days when the sign was touched are told with their answers" with scenarios
   })
 }
 
+test "a step with no spaces is cut to fit the cardboard" with scenarios {
+  with_tool(() => {
+    words = "駅前の小さなパン屋さんに電話して来週の土曜日に見学できるかどうか店長に聞いてみる"
+    drawn: List<Str> = [
+      "      +----------------------------------------------+",
+      "      |   駅前の小さなパン屋さんに電話して来週の土   |",
+      "      |   曜日に見学できるかどうか店長に聞いてみる   |",
+      "      +----------------------------------------------+",
+    ]
+    expect visit_on(4, "Open a bakery\n{words}\n1\n3\n").contains(drawn.join("\n"))
+  })
+}
+
+test "a long address is cut on the cardboard, and left whole outside it" with scenarios {
+  with_tool(() => {
+    address = "example.org/bakery/permits/food-business-registration"
+    drawn: List<Str> = [
+      "      +----------------------------------------------+",
+      "      |                     READ                     |",
+      "      |   EXAMPLE.ORG/BAKERY/PERMITS/FOOD-BUSINESS   |",
+      "      |              -REGISTRATION ONCE              |",
+      "      +----------------------------------------------+",
+    ]
+    expect visit_on(4, "Open a bakery\nRead {address} once\n1\n2\n").contains(drawn.join("\n"))
+
+    longer = "{address}/{address}"
+    expect visit_on(4, "hope\n{longer}\nmap\n").count(longer) == 3
+  })
+}
+
 test "a step is saved by the time it's confirmed" with scenarios {
   with_tool(() => {
     process = start_command(monday)
