@@ -22,6 +22,7 @@
    day's question.
 8. I can never give a "no" or a "some" to words on the day that they went up, or twice to one sign in
    a day.
+9. The cardboard shows every character of my words, in order, in rows of at most 40 columns.
 
 ## Other rules
 - Days follow the local calendar, and weeks begin on Monday.
@@ -36,6 +37,10 @@
   question in this visit.
 - Rewording the sign to different words, or picking another stop, writes the sign anew. So it isn't
   asked about until the next day.
+- On the cardboard, a word that's wider than 40 columns in capitals starts a new row and is cut, with
+  as much on each row as fits and no hyphen. Later words may share its last row. No other text is cut.
+- A cut never falls within what a reader sees as one character, unless that alone is wider than a row,
+  as a chain of 41 joined Devanagari consonants is. Rule 9 then comes first.
 - A "no" after a long absence is one stall, and every report is dated the day it's made.
 - A quiet day is one with no entry, between the first entry and yesterday. The story counts them in
   each week that has an entry. Other weeks are told as quiet weeks, once they're over.

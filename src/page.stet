@@ -20,7 +20,7 @@ pub fn Page.list(edit self, rows: [Text]) {
 }
 
 pub fn Page.cardboard(edit self, words: Str) {
-  rows = wrap(unicode.upper(words), sign_columns)
+  rows = wrap(cut_wide_words(unicode.upper(words)), sign_columns)
   width = rows.map(row => unicode.display_width(row)).max() else 0
   edge = "    +{"-".repeat(width + 6)}+"
   var drawn: List<Text> = [edge]
@@ -28,6 +28,48 @@ pub fn Page.cardboard(edit self, words: Str) {
   drawn.push(edge)
   @list(drawn)
 }
+
+// Puts a line feed before and within each word that's too wide for the cardboard, to end a row
+// there.
+fn cut_wide_words(text: Str) -> Text {
+  var cut = ""
+  for word in text.words() {
+    if not cut.is_empty() {
+      cut.add(if fits_a_row(word) { " " } else { "\n" })
+    }
+
+    var used = 0
+    for letter in letters_of(word) {
+      width = unicode.display_width(letter)
+      if used + width > sign_columns {
+        cut.add("\n")
+        used = 0
+      }
+
+      cut.add(letter)
+      used += width
+    }
+  }
+
+  cut
+}
+
+// Splits a word into what a reader sees as single characters. Some scripts can join letters into
+// one that no row would hold. That's split too, though never before a mark that takes no room.
+fn letters_of(word: Str) -> List<Text> {
+  var letters = List<Text>()
+  for joined in unicode.graphemes(word) {
+    is_too_wide = not fits_a_row(joined)
+    for at, c in joined.char_list() {
+      if at == 0 or (is_too_wide and unicode.char_width(c) > 0) { letters.push("") }
+      letters[letters.size - 1].push_char(c)
+    }
+  }
+
+  letters
+}
+
+fn fits_a_row(text: Str) -> Bool { unicode.display_width(text) <= sign_columns }
 
 fn wrap(text: Str, columns: Int) -> List<Text> {
   wrapping.at_spaces(text, F64(columns), word => F64(unicode.display_width(word)))

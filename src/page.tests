@@ -68,9 +68,28 @@ test "the cardboard's rows are those that a hand would letter" (seed: u32) {
   expect rows_drawn(typed) == rows_by_hand(words)
 }
 
-test "the cardboard shows every character of any words, in order" (runs: List<(Text, u8)>) {
-  words = tidy(runs.map(((text, times)) => text.repeat(times % 50)).join(""))
+fn check_all_shown(typed: Str) {
+  words = tidy(typed)
   expect rows_drawn(words).join("").replace(" ", "") == unicode.upper(words).replace(" ", "")
+}
+
+test "the cardboard shows every character of any words, in order" (runs: List<(Text, u8)>) {
+  check_all_shown(runs.map(((text, times)) => text.repeat(times % 50)).join(""))
+}
+
+// Each of these can join its neighbors, or change their width.
+const joiners =
+  " a#❤👩🏽🇯क\u{93e}\u{94d}\u{301}\u{345}\u{600}\u{1100}\u{1161}\u{200d}\u{20e3}\u{fe0e}\u{fe0f}"
+
+test "the cardboard shows every character, however they join" (seed: u32) {
+  var rng = random.new(seed), typed = ""
+  chars = joiners.char_list()
+  for _ in 0..60 {
+    times = if rng.below(10) == 0 { rng.below(60) } else { 1 }
+    typed.add("{chars[rng.below(chars.size)]}".repeat(times))
+  }
+
+  check_all_shown(typed)
 }
 
 test "a word is measured in capitals" {
