@@ -1,15 +1,7 @@
 # Notes
 
 ## Open questions about the spec
-- **How often is "repeatedly"?** Taken as twice.
-- **When has a step changed?** Taken strictly: its words have to change. A new size, a finished
-  nearer stop, or other capitals and punctuation don't make it a new step. Other numbers do, so
-  "Run 1.5k" isn't "Run 15k". But "1,000" is "1000", and "1-5" is "1, 5". Symbols, and the marks
-  `#`, `%`, `&` and `@`, count as words.
-- **Is moving without finishing a step?** It can be reported. It is counted apart from the finished
-  steps, and is never a stall.
-- **Can a past visit be corrected?** Taken as no. A wrong report, or one with a wrong date from the
-  clock or `--today`, stays once its visit ends. The alternative is a command that amends the log.
+None.
 
 ## Rules that must always hold
 1. The step on my sign leads toward a destination that I still want.
@@ -25,6 +17,12 @@
 9. The cardboard shows every character of my words, in order, in rows of at most 40 columns.
 
 ## Other rules
+- A step that "stalls repeatedly" is one that has stalled twice.
+- A step has changed only when its words have. A new size, a finished nearer stop, or other capitals
+  and punctuation don't make it a new step. Other numbers do, so "Run 1.5k" isn't "Run 15k". But
+  "1,000" is "1000", and "1-5" is "1, 5". Symbols, and the marks `#`, `%`, `&` and `@`, count as words.
+- Part of the way is counted apart from rides, and is never a stall.
+- A report can't be corrected once its visit has ended, even if its date is wrong.
 - Days follow the local calendar, and weeks begin on Monday.
 - A sign is due on any date but its own, even an earlier one, so that a wrong clock doesn't hold the
   journal up. So a date that the clock leaves and comes back to can count as a new day.
