@@ -6,8 +6,9 @@ None.
 ## Rules that must always hold
 1. The step on my sign leads toward a destination that I still want.
 2. The step on my sign has no unfinished step before it.
-3. A step that stalled twice is never put on my sign again in the same words.
-4. My road story counts exactly the steps that I reported.
+3. Words that got two waits on a stop, with no ride to it in between, never go on my sign again.
+4. My road story counts exactly the steps that I reported. It tells every ride exactly once, in its own
+   week.
 5. A day when I said nothing is never counted or described as a failure.
 6. Once the journal has confirmed a step or a report, it's saved.
 7. While the same stop stays on my sign in the same words, nothing but my own answer uses up the
@@ -15,9 +16,11 @@ None.
 8. I can never give a "no" or a "some" to words on the day that they went up, or twice to one sign in
    a day.
 9. The cardboard shows every character of my words, in order, in rows of at most 40 columns.
+10. A marked stop never has more rides than it's marked for, and is reached exactly when it has that
+    many.
 
 ## Other rules
-- A step that "stalls repeatedly" is one that has stalled twice.
+- A step that "stalls repeatedly" is one that has stalled twice, with no ride to it in between.
 - A step has changed only when its words have. A new size, a finished nearer stop, or other capitals
   and punctuation don't make it a new step. Other numbers do, so "Run 1.5k" isn't "Run 15k". But
   "1,000" is "1000", and "1-5" is "1, 5". Symbols, and the marks `#`, `%`, `&` and `@`, count as words.
@@ -42,18 +45,35 @@ None.
 - A "no" after a long absence is one stall, and every report is dated the day it's made.
 - A quiet day is one with no entry, between the first entry and yesterday. The story counts them in
   each week that has an entry. Other weeks are told as quiet weeks, once they're over.
-- A stall counts against the words, on any stop. A single stall is forgotten once that stop is
-  reached, so a daily habit can keep its words.
+- A stall counts against the words, on any stop. A ride forgets that stop's earlier stall, and never
+  a later one, so a daily habit can keep its words. Reaching a stop by marking it forgets nothing.
 - Retired words are worked out from the log whenever the journal is read. A saved sign on such words
   comes down, and the rest of the journal is kept.
 - Retired words are refused for a new step. They can name a new hope, which stays off the sign.
 - A stop whose words are retired stays on the map. The traveler asks for a way toward it after a ride
   that leads there, or when there's nothing else to offer.
 - Stops that lead to the same stop can be done in any order. Use `nearer` to put one before another.
-- Reaching or dropping a stop closes the unfinished stops before it. They aren't counted as rides.
+- Reaching or dropping a stop, or any ride to it, closes the unfinished stops before it. They aren't
+  counted as rides.
 - `road` on a destination adds a stop toward it, and doesn't drop it.
 - The sign stays up until it gets a ride or a "no", another is picked, or it's no longer next on a
   wanted road. Writing a step on another road doesn't replace it.
+- A stop takes one ride unless `repeat` marks it for more. The number is its rides in all, from those
+  that it has had (at least 1) to 999, in digits alone. A destination can't be marked.
+- Marking a stop for the rides that it has had reaches it, with no new ride. Any other marking leaves
+  the sign and the day's question as rewording in the same words does.
+- Each yes or `did` is one ride, even several in a day, and counts toward the pace.
+- A ride that leaves the sign's stop unfinished is the day's answer, even by `did`. The next sign is
+  chosen from the other stops that aren't destinations. If none can be offered, this one stays up,
+  dated today.
+- Rewording keeps a stop's number of rides and those it has had. A new stop from `road` takes one.
+- While a stop is marked for more than 1, its sign says which ride is next, and the map counts its
+  rides, even once it's closed.
+- Each marking is told in the story. Rides that left their stop unfinished are told in one sentence
+  for each stop and week, in map order, in the words of the one with the latest date. That stays so
+  if a marking later reaches the stop.
+- The story leaves out a nearer stop that's the next entry in its week after a ride, even a ride that
+  left its stop unfinished.
 - The next sign is chosen from the last 30 reports, by how often each size and kind got a ride. It
   leans a size farther after a ride, unless that size keeps stalling, and nearer after a stall. A tie
   goes to the newest stop.
