@@ -163,7 +163,7 @@ pub fn Journal.report(edit self, id: StopId, outcome: Outcome, today: Date) {
     old @sign is some(held) and held.stop == id and held.written != today and @due(today) is none
   }
 
-  // A stall wears the words out if they stalled before, unless that step got its ride in the end.
+  // A stall wears the words out if they stalled before, unless that stop has had a ride since.
   claim if outcome is :stall {
     @worn_out.has(taken.key()) == stall_still_counts(old @log, taken.key())
   }

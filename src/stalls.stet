@@ -6,28 +6,35 @@ import ./roads { StopId }
 pub fn worn_out_by(log: [Entry]) -> Set<Text> {
   claim every key: Text { result.has(key) == stalled_twice(log, key) }
 
-  // Only a key's latest stall matters, since any earlier one was forgotten or has worn it out.
-  var worn_out = Set<Text>(), last_stall = Map<Text, StopId>(), reached = Set<StopId>()
+  // Only a key's latest stall matters, since any earlier one was forgotten or has worn it out. Both
+  // maps hold positions in the log.
+  var worn_out = Set<Text>(), last_stall = Map<Text, Int>(), last_ride = Map<StopId, Int>()
   for at, entry in log {
-    invariant every stop: StopId { reached.has(stop) == got_a_ride(log[..at], stop) }
     invariant every key: Text { worn_out.has(key) == stalled_twice(log[..at], key) }
-    invariant every key, stop in last_stall {
-      any earlier in log[..at] { is_stall_on(earlier, key) and earlier.stop == stop }
+    invariant every key, stall in last_stall { 0 <= stall < at and is_stall_on(log[stall], key) }
+    invariant every stop, ride in last_ride { 0 <= ride < at and is_ride_to(log[ride], stop) }
+    invariant every ride in 0..at {
+      log[ride].event is not :report(:ride) or ride <= (last_ride.get(log[ride].stop) else -1)
     }
 
     invariant every key: Text {
-      every earlier in log[..at] {
-        if is_stall_on(earlier, key) {
-          worn_out.has(key) or reached.has(earlier.stop) or last_stall.get(key) == earlier.stop
+      every stall in 0..at {
+        if is_stall_on(log[stall], key) {
+          worn_out.has(key)
+            or stall < (last_ride.get(log[stall].stop) else -1)
+            or last_stall.get(key) == stall
         }
       }
     }
 
-    if entry.event is :report(:ride) { _ = reached.add(entry.stop) }
+    if entry.event is :report(:ride) { last_ride[entry.stop] = at }
     if entry.event is not :report(:stall) { continue }
     key = entry.step.key()
-    if last_stall.get(key) is some(stop) and not reached.has(stop) { _ = worn_out.add(key) }
-    last_stall[key] = entry.stop
+    if last_stall.get(key) is some(stall) and (last_ride.get(log[stall].stop) else -1) < stall {
+      _ = worn_out.add(key)
+    }
+
+    last_stall[key] = at
   }
 
   worn_out
@@ -40,15 +47,18 @@ pub spec fn stalled_twice(log: [Entry], key: Str) -> Bool {
   stalled_twice(earlier, key) or (is_stall_on(last, key) and stall_still_counts(earlier, key))
 }
 
-// A stall is forgotten once its stop gets a ride, so that a daily habit can keep its words.
+// A stall is forgotten once its stop gets a later ride, so that a daily habit can keep its words.
 pub spec fn stall_still_counts(log: [Entry], key: Str) -> Bool {
-  any entry in log { is_stall_on(entry, key) and not got_a_ride(log, entry.stop) }
+  any stall in 0..log.size {
+    is_stall_on(log[stall], key)
+      and every later in stall..log.size { not is_ride_to(log[later], log[stall].stop) }
+  }
 }
 
 pub spec fn is_stall_on(entry: Entry, key: Str) -> Bool {
   entry.event is :report(:stall) and entry.step.key() == key
 }
 
-pub spec fn got_a_ride(log: [Entry], stop: StopId) -> Bool {
-  any entry in log { entry.event is :report(:ride) and entry.stop == stop }
+pub spec fn is_ride_to(entry: Entry, stop: StopId) -> Bool {
+  entry.event is :report(:ride) and entry.stop == stop
 }

@@ -1,0 +1,26 @@
+import ./helpers { a_step, day }
+import ./journal { Outcome }
+
+// Whether these answers, each for a stop and all in the same words, retire those words.
+fn retires(answers: [(StopId, Outcome)]) -> Bool {
+  log = answers.map(((stop, outcome)) => {
+    Entry { date: day(0), event: :report(outcome), stop, step: a_step("Scales") }
+  })
+
+  worn_out_by(log).has("scales")
+}
+
+test "a ride forgets an earlier wait, and never a later one" {
+  expect not retires([(1, :stall), (1, :ride), (1, :stall)])
+  expect retires([(1, :ride), (1, :stall), (1, :stall)])
+  expect retires([(1, :stall), (1, :ride), (1, :stall), (1, :partway), (1, :stall)])
+}
+
+test "a ride forgets only its own stop's wait" {
+  expect retires([(1, :stall), (2, :ride), (each(1, 2), :stall)])
+  expect not retires([(1, :stall), (1, :ride), (2, :stall)])
+}
+
+test "a ride doesn't bring retired words back" {
+  expect retires([(1, :stall), (1, :stall), (1, :ride)])
+}
