@@ -3,12 +3,12 @@ part saving
 
 import json { Json }
 import time { Date }
-import ./roads { Roads, StopId, comes_before, keeps_the_past, leads_somewhere_wanted }
-import ./stalls { stall_still_counts, stalled_twice }
+import ./roads { RideCount, Roads, StopId, comes_before, keeps_the_past, leads_somewhere_wanted }
+import ./stalls { is_ride_to, stall_still_counts, stalled_twice }
 import ./step { Step, key_of }
 
 pub type Outcome =
-  | ride  // the step is finished
+  | ride  // the step was taken
   | partway
   | stall
 
@@ -19,11 +19,19 @@ pub type Event =
   | reworded
   | dropped
   | report(Outcome)
+  | marked(RideCount)
 
 // An entry has its own copy of the step, since the stop may be reworded later.
-pub data Entry { date: Date, event: Event, stop: StopId, step: Step }
+pub data Entry {
+  date: Date,
+  event: Event,
+  stop: StopId,
+  step: Step,
+  rides_left: RideCount? = none,  // after a ride that left its stop unfinished
+}
 
 pub fn Entry.is_report(self) -> Bool { @event is :report(_) }
+pub fn Entry.is_early_ride(self) -> Bool { @event is :report(:ride) and @rides_left is not none }
 
 // The journal's suggestion. It's asked about on the first visit after the day it was written.
 pub data Sign { stop: StopId, written: Date }
@@ -41,9 +49,15 @@ pub type Journal {
 
   // The map agrees with what the writer said.
   claim every entry in @log {
-    status = @roads.stops[entry.stop].status
-    (entry.event is not :report(:ride) or status is :reached)
-      and (entry.event is not :dropped or status is :dropped)
+    stop = @roads.stops[entry.stop]
+    (entry.event is not :report(:ride)
+        or if entry.is_early_ride() { stop.run is not none } else { stop.status is :reached })
+      and (entry.event is not :dropped or stop.status is :dropped)
+  }
+
+  // A marked stop has had exactly the rides that were reported to it.
+  claim every id, stop in @roads.stops {
+    if stop.run is some(run) { run.rides == @log.count(entry => is_ride_to(entry, id)) }
   }
 
   // The worn-out words are exactly those that the log says stalled twice.
@@ -138,12 +152,25 @@ pub fn Journal.reword(edit self, id: StopId, step: Step, today: Date) {
   @log.push(Entry { date: today, event: :reworded, stop: id, step })
 }
 
+// Sets how many rides a stop takes in all. The sign is left as it is, unless that reaches the stop.
+pub fn Journal.mark(edit self, id: StopId, wanted: RideCount, today: Date) {
+  require @roads.is_ahead(id), not @roads.is_destination(id), @roads.rides_so_far(id) <= wanted
+  claim @log
+    == old @log + [Entry { date: today, event: :marked(wanted), stop: id, step: @step(id) }]
+  claim @roads.stops[id].run?.wanted == wanted
+  claim @roads.stops[id].status is :reached or @sign == old @sign
+
+  @log.push(Entry { date: today, event: :marked(wanted), stop: id, step: @step(id) })
+  @roads.mark(id, wanted)
+  @sign = if_still_clear(@sign, @roads)
+}
+
 pub fn Journal.drop(edit self, id: StopId, today: Date) {
   require @roads.is_ahead(id)
   claim @roads.stops[id].status is :dropped
 
   @log.push(Entry { date: today, event: :dropped, stop: id, step: @step(id) })
-  @roads.close(id, :dropped)
+  @roads.drop(id)
   @sign = if_still_clear(@sign, @roads)
 }
 
@@ -152,9 +179,17 @@ pub fn Journal.report(edit self, id: StopId, outcome: Outcome, today: Date) {
   require @roads.is_ahead(id), outcome is :ride or @due(today) == id
 
   spec taken = old @step(id)
-  claim @log == old @log + [Entry { date: today, event: :report(outcome), stop: id, step: taken }]
-  claim (@roads.stops[id].status is :reached) == (outcome is :ride)
-  claim @sign is none or outcome is :partway or same_sign(old self, self)
+  spec is_early = outcome is :ride and rides_left_after_one(old self, id) is not none
+  claim @log == old @log + [report_of(old self, id, outcome, today)]
+  claim (@roads.stops[id].status is :reached) == (outcome is :ride and not is_early)
+
+  // A ride that leaves the sign's stop unfinished is the day's answer.
+  claim if is_early and (old @sign)?.stop == id {
+    @sign == Sign { stop: id, written: today }
+  } else {
+    @sign is none or outcome is :partway or same_sign(old self, self)
+  }
+
   claim outcome is :stall or stays_up_while_clear(old self, self)
   claim asks_nothing_new(old self, self, today)
 
@@ -168,19 +203,21 @@ pub fn Journal.report(edit self, id: StopId, outcome: Outcome, today: Date) {
     @worn_out.has(taken.key()) == stall_still_counts(old @log, taken.key())
   }
 
-  // So whatever happened in between, no stop is offered after a second stall in the same words.
-  claim every entry in old @log {
+  // So no stop is offered after a second stall in the same words, unless a ride came in between.
+  claim every at, entry in old @log {
     if outcome is :stall and entry.event is :report(:stall) and entry.stop == id {
-      entry.step.words != taken.words or not @can_offer(id)
+      entry.step.words != taken.words
+        or not @can_offer(id)
+        or any later in at..(old @log).size { is_ride_to((old @log)[later], id) }
     }
   }
 
-  @log.push(Entry { date: today, event: :report(outcome), stop: id, step: @step(id) })
+  rides_left = if outcome is :ride { @roads.ride(id) } else { none }
+  @log.push(Entry { date: today, event: :report(outcome), stop: id, step: @step(id), rides_left })
+  keeps_the_sign = rides_left is not none and @sign?.stop == id
   match outcome {
-    :ride => {
-      @roads.close(id, :reached)
-      @sign = if_still_clear(@sign, @roads)
-    }
+    :ride if keeps_the_sign => @sign = Sign { stop: id, written: today }
+    :ride => @sign = if_still_clear(@sign, @roads)
     :partway => @sign = Sign { stop: id, written: today }
     :stall => (@sign, @worn_out) = (none, stalls.worn_out_by(@log))
   }
@@ -197,6 +234,18 @@ fn Journal.add(edit self, step: Step, toward: StopId?, event: Event, today: Date
 
 fn if_still_clear(sign: Sign?, map: Roads) -> Sign? {
   if sign is some(held) and map.is_clear(held.stop) { sign } else { none }
+}
+
+// How many rides a stop would still need after its next one, unless that would reach it.
+pub spec fn rides_left_after_one(book: Journal, id: StopId) -> RideCount? {
+  run = try (try book.roads.stops.get(id)).run
+  RideCount.of(run.wanted - run.rides - 1)
+}
+
+// The entry that a report adds to this journal.
+pub spec fn report_of(book: Journal, id: StopId, outcome: Outcome, today: Date) -> Entry {
+  rides_left = if outcome is :ride { rides_left_after_one(book, id) } else { none }
+  Entry { date: today, event: :report(outcome), stop: id, step: book.step(id), rides_left }
 }
 
 // Both journals have a sign up, with the same stop, date and step.
@@ -244,6 +293,7 @@ pub proof fn sign_is_on_a_wanted_open_road(journal: Journal, sign: Sign, other: 
 // Once the writer has dropped or reached a stop, the sign is never on it or on the way to it.
 pub proof fn sign_is_never_toward_a_closed_stop(journal: Journal, sign: Sign, entry: Entry) {
   require journal.sign == sign, journal.log.has(entry), entry.event is :dropped | :report(:ride)
+  require not entry.is_early_ride()
   claim sign.stop != entry.stop and not comes_before(journal.roads.stops, sign.stop, entry.stop)
 
   roads.only_ahead_after_ahead(journal.roads, sign.stop, entry.stop)

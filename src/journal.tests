@@ -117,6 +117,69 @@ test "a habit keeps its words if each stall ends in a ride" {
   expect journal.can_offer(page)
 }
 
+test "marking a stop leaves its sign due, and an early ride is the day's answer" {
+  var journal = sample()
+  journal.mark(1, 2, day(1))
+  expect journal.due(day(1)) == 1
+
+  journal.report(1, :ride, day(1))
+  expect journal.sign == Sign { stop: 1, written: day(1) } and not journal.can_offer(0)
+
+  journal.report(1, :ride, day(1))
+  expect journal.sign is none and journal.can_offer(0)
+  expect journal.log[2..].map(entry => (entry.event, entry.is_early_ride()))
+    == [(:marked(2), false), (:report(:ride), true), (:report(:ride), false)]
+}
+
+test "an early ride takes down a sign that's before its stop, and leaves any other" {
+  var journal = sample()
+  other = journal.add_nearer(0, a_step("Join a class"), day(0))
+  journal.mark(other, 3, day(0))
+  journal.report(other, :ride, day(1))
+  expect journal.due(day(1)) == 1
+
+  journal.hold(journal.add_nearer(other, a_step("Find a class"), day(1)), day(1))
+  journal.report(other, :ride, day(2))
+  expect journal.sign is none and journal.can_offer(other)
+}
+
+test "rewording keeps a stop's run, and a detour has none" {
+  var journal = sample()
+  journal.mark(1, 3, day(0))
+  journal.report(1, :ride, day(1))
+  journal.reword(1, a_step("Write a line"), day(1))
+  detour = journal.add_detour(1, a_step("Dictate a page"), day(1))
+  expect journal.roads.stops[1].run == roads.Run { rides: 1, wanted: 3 }
+  expect journal.roads.stops[detour].run is none
+}
+
+test "reaching a stop by marking it doesn't forget its wait" {
+  var journal = sample()
+  journal.mark(1, 3, day(0))
+  journal.try_out(1, :ride, 1)
+  journal.try_out(1, :stall, 2)
+  journal.mark(1, 1, day(2))
+  again = journal.add_nearer(0, a_step("Write a page"), day(2))
+  journal.try_out(again, :stall, 3)
+  expect journal.roads.stops[1].status == :reached and not journal.can_offer(again)
+}
+
+test "a saved journal whose map and log disagree on a stop's rides is refused" {
+  var journal = sample()
+  journal.mark(1, 3, day(0))
+  journal.report(1, :ride, day(1))
+  saved = json.encode(journal)
+  expect json.try_decode<Journal>(saved) == journal
+
+  (was, now) = each(
+    (`"rides":1`, `"rides":0`),
+    (`"rides":1`, `"rides":2`),
+    (`,"run":{"rides":1,"wanted":3}`, ""),
+    (`,"rides_left":2`, ""),
+  )
+  expect json.try_decode<Journal>(saved.replace(was, now)) is none
+}
+
 fn with_worn_out_list(journal: Journal, keys: [Text]) -> Text {
   json.encode(Saved { ..journal.stand_in(), worn_out: Set.of(keys) })
 }

@@ -11,13 +11,35 @@ pub type Status =
   | dropped
   | passed  // no longer needed, since the stop that it led to was reached or dropped
 
-pub data Stop { step: Step, toward: StopId? = none, status: Status = :ahead }
+pub const most_rides = 999
+pub type RideCount = Int where 1 <= it <= most_rides
+
+// How many rides a marked stop has had, and how many it takes in all.
+pub data Run { rides: Size, wanted: RideCount }
+
+// A stop that was never marked has no run, and takes one ride.
+pub data Stop { step: Step, toward: StopId? = none, status: Status = :ahead, run: Run? = none }
+
+// The stop's run, while it's marked for more than one ride.
+pub fn Stop.long_run(self) -> Run? {
+  if @run is some(run) and run.wanted > 1 { run } else { none }
+}
 
 pub type Roads { pub readonly stops: List<Stop> = [] }
   // Roads never run in a circle, and an unfinished stop never leads to a closed one.
   claim every id, stop in @stops {
     if stop.toward is some(next) {
       0 <= next < id and (stop.status is not :ahead or @stops[next].status is :ahead)
+    }
+  }
+
+  // A marked stop is no destination, has no ride too many, and is reached just when it has them
+  // all.
+  claim every stop in @stops {
+    if stop.run is some(run) {
+      stop.toward is not none
+        and run.rides <= run.wanted
+        and (stop.status is :reached) == (run.rides == run.wanted)
     }
   }
 
@@ -35,6 +57,9 @@ pub fn Roads.is_destination(self, id: StopId) -> Bool { @stops[id].toward is non
 pub fn Roads.is_clear(self, id: StopId) -> Bool {
   @is_ahead(id) and not @stops.any(stop => stop.toward == id and stop.status is :ahead)
 }
+
+// Counts the rides to a stop that's still ahead.
+pub fn Roads.rides_so_far(self, id: StopId) -> Size { @stops[id].run?.rides else 0 }
 
 pub fn Roads.last_clear(self) -> StopId? {
   for id in reverse 0..@stops.size {
@@ -67,18 +92,53 @@ pub fn Roads.reword(edit self, id: StopId, take step: Step) {
   @stops[id].step = step
 }
 
-// Closes a stop, along with the unfinished stops that led to it.
-pub fn Roads.close(edit self, id: StopId, status: Status) {
-  require @is_ahead(id), status is not :ahead
-  claim @stops.size == (old @stops).size and @stops[id].status == status
-  claim every other, was in old @stops { other == id or is_kept_or_passed(@stops, other, was) }
+// Sets how many rides a stop takes in all. If it has had that many, it's reached.
+pub fn Roads.mark(edit self, id: StopId, wanted: RideCount) {
+  require @is_ahead(id), not @is_destination(id), @rides_so_far(id) <= wanted
+  claim @stops[id].run == Run { rides: old @rides_so_far(id), wanted }
 
-  @stops[id].status = status
+  rides = @rides_so_far(id)
+  if rides == wanted {
+    @pass_stops_before(id)
+    @stops[id].status = :reached
+  }
+
+  @stops[id].run = Run { rides, wanted }
+}
+
+// Counts a ride to a stop, and returns how many more it needs, unless it's now reached.
+pub fn Roads.ride(edit self, id: StopId) -> RideCount? {
+  require @is_ahead(id)
+  claim if result is none { @stops[id].status is :reached } else { @is_clear(id) }
+
+  @pass_stops_before(id)
+  if edit @stops[id].run is some(run) {
+    run.rides += 1
+    if run.rides < run.wanted { return run.wanted - run.rides }
+  }
+
+  @stops[id].status = :reached
+  none
+}
+
+pub fn Roads.drop(edit self, id: StopId) {
+  require @is_ahead(id)
+  claim @stops[id].status is :dropped
+
+  @pass_stops_before(id)
+  @stops[id].status = :dropped
+}
+
+// Closes the unfinished stops that lead to this one.
+fn Roads.pass_stops_before(edit self, id: StopId) {
+  require @is_ahead(id)
+  claim @stops.size == (old @stops).size and @stops[id] == (old @stops)[id] and @is_clear(id)
+  claim every other, was in old @stops { is_kept_or_passed(@stops, other, was, id) }
 
   // A stop comes after the one that it leads to, so one pass reaches the end of every road.
   for at in id + 1..@stops.size {
     next = @stops[at].toward else continue
-    if @stops[at].status is :ahead and @stops[next].status is not :ahead {
+    if @stops[at].status is :ahead and (next == id or @stops[next].status is not :ahead) {
       @stops[at].status = :passed
     }
   }
@@ -91,15 +151,15 @@ pub spec fn keeps_the_past(earlier: [Stop], now: [Stop]) -> Bool {
   }
 }
 
-// A stop is left as it was, unless it has lost the stop that it led to.
-spec fn is_kept_or_passed(stops: [Stop], id: Int, was: Stop) -> Bool {
+// A stop is left as it was, unless it led to `goal`, or has lost the stop that it led to.
+spec fn is_kept_or_passed(stops: [Stop], id: Int, was: Stop, goal: Int) -> Bool {
   0 <= id < stops.size
     and (stops[id] == was
       or (was.status is :ahead
-        and stops[id].status is :passed
+        and stops[id] == Stop { ..was, status: :passed }
         and was.toward is some(next)
         and 0 <= next < stops.size
-        and stops[next].status is not :ahead))
+        and (next == goal or stops[next].status is not :ahead)))
 }
 
 // This stop is still wanted, and so is each one from here to its destination.

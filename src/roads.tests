@@ -26,15 +26,49 @@ test "only the near end of each road is clear" {
 
 test "reaching a stop clears the way to the next" {
   var roads = sample()
-  roads.close(2, :reached)
+  expect roads.ride(2) is none
   expect roads.clear_stops() == [1, 3, 4]
 }
 
 test "dropping a destination closes its unfinished stops, and no others" {
   var roads = sample()
-  roads.close(3, :reached)
-  roads.close(0, :dropped)
+  _ = roads.ride(3)
+  roads.drop(0)
   expect roads.stops.map(stop => stop.status) == [:dropped, :passed, :passed, :reached, :ahead]
+}
+
+test "a marked stop is reached by its last ride, and the way beyond it waits until then" {
+  var roads = sample()
+  roads.mark(2, 3)
+  expect roads.ride(2) == 2 and roads.ride(2) == 1 and roads.clear_stops() == [2, 3, 4]
+  expect roads.ride(2) is none and roads.clear_stops() == [1, 3, 4]
+}
+
+test "an early ride closes the stops before its own, and marking doesn't" {
+  var roads = sample()
+  _ = roads.add(Step { words: "a stop", distance: :hour }, 2)
+  roads.mark(1, 2)
+  expect roads.clear_stops() == [3, 4, 5]
+  _ = roads.ride(1)
+  expect roads.stops.map(stop => stop.status) == [:ahead, :ahead, :passed, :ahead, :ahead, :passed]
+}
+
+test "marking a stop for the rides that it has had reaches it, and closes those before it" {
+  var roads = sample()
+  roads.mark(3, 5)
+  _ = roads.ride(3)
+  before = roads.add(Step { words: "a stop", distance: :hour }, 3)
+  roads.mark(3, 1)
+  expect roads.stops[3].status == :reached and roads.stops[before].status == :passed
+}
+
+test "a saved map whose run doesn't fit its stop is refused" {
+  var roads = sample()
+  roads.mark(2, 3)
+  saved = json.encode(roads)
+  expect json.try_decode<Roads>(saved) == roads
+  run = each(`3,"wanted":3`, `4,"wanted":3`, `-1,"wanted":3`, `0,"wanted":1000`)
+  expect json.try_decode<Roads>(saved.replace(`0,"wanted":3`, run)) is none
 }
 
 test "a saved map whose roads run in a circle is refused" {

@@ -26,6 +26,7 @@ pub Journal is StandIn {
 fn restore(take saved: Saved) -> Journal? {
   Saved { roads: map, log, sign, .. } = take saved
   if not log.all(entry => entry.fits(map)) { return none }
+  if not runs_match(map, log) { return none }
   if sign is some(held) and not map.is_clear(held.stop) { return none }
 
   // A sign whose words turn out to be worn out comes down, and the journal is still good.
@@ -37,10 +38,29 @@ fn restore(take saved: Saved) -> Journal? {
 fn Entry.fits(self, map: Roads) -> Bool {
   stop = map.stops.get(@stop) else return false
   match @event {
+    :report(:ride) if @is_early_ride() => stop.run is not none
     :report(:ride) => stop.status is :reached
     :dropped => stop.status is :dropped
     else => true
   }
+}
+
+// Whether each marked stop has had just the rides that the log has for it.
+fn runs_match(map: Roads, log: [Entry]) -> Bool {
+  var rides = Map<StopId, Int>()
+  for at, entry in log {
+    invariant every id: StopId {
+      (rides.get(id) else 0) == log[..at].count(earlier => is_ride_to(earlier, id))
+    }
+
+    if entry.event is :report(:ride) { rides.increment(entry.stop) }
+  }
+
+  for id, stop in map.stops {
+    if stop.run is some(run) and run.rides != (rides.get(id) else 0) { return false }
+  }
+
+  true
 }
 
 // No journal that the program can hold is refused or altered on its way back in.

@@ -84,6 +84,7 @@ fn what_happened(book: Journal, entry: Entry) -> Text {
     ]
     :detour => ["you found another road, by way of {place}"]
     :reworded => ["you gave an old sign new words, {place}"]
+    :marked(rides) => ["you marked {place} for {rides.with_noun("ride", "rides")}"]
     :dropped if is_destination => ["you let {place} go, and the pack was lighter for it"]
     :dropped => ["you folded up the sign for {place}"]
     :report(:ride) if is_destination => ["you climbed down and looked around: this was {place}"]
