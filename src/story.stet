@@ -1,4 +1,4 @@
-// Retells the weeks so far. Every report gets one sentence, and silence gets no verdict.
+// Retells the weeks so far. Every report is told once, and silence gets no verdict.
 import time { Date }
 import ./journal { Entry, Journal }
 import ./page { Page, date_in_words, one_of }
@@ -40,7 +40,7 @@ fn tell_silence(earlier: Date, later: Date, edit said: Page) {
 fn chapter(book: Journal, week: Week, quiet_days: Int) -> Text {
   var sentences = List<Text>(), last_told: Date? = none
   for at, entry in week.entries {
-    if is_routine(week.entries, at) { continue }
+    if entry.is_early_ride() or is_routine(week.entries, at) { continue }
     opening = if last_told == entry.date {
       one_of(["Then", "After that", "Next"], at)
     } else {
@@ -49,6 +49,11 @@ fn chapter(book: Journal, week: Week, quiet_days: Int) -> Text {
 
     sentences.push("{opening} {what_happened(book, entry)}.")
     last_told = entry.date
+  }
+
+  for (_, rides) in week.regular_runs() {
+    place = rides[rides.size - 1].step.quoted()
+    sentences.push("The regular run to {place} gave you {rides.size.with_noun("ride", "rides")}.")
   }
 
   if quiet_days > 0 {

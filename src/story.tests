@@ -55,3 +55,48 @@ test "weeks that haven't come yet aren't told as quiet" {
   expect not told(book, each(0, 13)).contains("quiet week")
   expect told(book, 14).contains(" 1 quiet week went by")
 }
+
+// Scales (1) and chords (2) are each marked for 5 rides, on the first Monday.
+fn practicing() -> Journal {
+  var book = Journal.new()
+  gig = book.add_hope(a_step("Play a gig"), day(0))
+  for words in ["Scales", "Chords"] {
+    book.mark(book.add_nearer(gig, a_step(words), day(0)), 5, day(0))
+  }
+
+  book
+}
+
+test "early rides are told after the week's other sentences, by stop, in their latest words" {
+  var book = practicing()
+  book.report(2, :ride, day(1))
+  book.report(1, :ride, day(1))
+  book.reword(1, a_step("One scale"), day(2))
+  book.report(1, :ride, day(2))
+  book.reword(1, a_step("Arpeggios"), day(2))
+  story = told(book, 4)
+  expect story.contains("4 January 2027: 3 rides On Monday") and not story.contains("Tuesday")
+  expect story.contains(
+    `"Arpeggios". The regular run to "One scale" gave you 2 rides. The regular run to "Chords" `
+      + "gave you 1 ride. The week also had 1 quiet day "
+  )
+}
+
+test "the ride that reached a stop is told on its day, even if the clock had gone back" {
+  var book = practicing()
+  for on in [15, 14, 8, 14, 7] { book.report(1, :ride, day(on)) }
+  expect told(book, 7).contains(
+    `11 January 2027: 2 rides On Monday a nurse coming off shift dropped you at "Scales". The `
+      + `regular run to "Scales" gave you 1 ride. Week 3, from 18 January 2027: 3 rides The `
+      + `regular run to "Scales" gave you 3 rides. In all: 5 rides.`
+  )
+}
+
+test "a marking that reaches a stop is told, and adds no ride" {
+  var book = practicing()
+  book.report(1, :ride, day(0))
+  book.mark(1, 1, day(0))
+  expect told(book, 0).contains(
+    `you marked "Scales" for 1 ride. The regular run to "Scales" gave you 1 ride. In all: 1 ride.`
+  )
+}

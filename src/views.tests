@@ -46,3 +46,19 @@ test "the pace page shows what was tried, and what follows from it" {
   ]
   expect said.lines[7].starts_with("  Your stride is a few minutes. You do best at asking someone.")
 }
+
+test "a marked stop's last note counts its rides, even once it's closed" {
+  var book = sample(), said = Page.new()
+  book.mark(2, 10, day(3))
+  book.mark(4, 2, day(3))
+  book.report(2, :ride, day(3))
+  book.mark(book.add_nearer(1, a_step("Pack"), day(3)), 1, day(3))
+  map(book, edit said)
+  expect said.lines[3..8] == [
+    "    [ ] 3. Write a chapter (most of a day of making something; off the sign; 1 of 10 rides)",
+    "      [x] 4. Call Jo",
+    "      [.] 5. Write a page (0 of 2 rides)",
+    "  [ ] 2. See Kyoto",
+    "    [ ] 6. Pack (about an hour)",
+  ]
+}

@@ -1,6 +1,7 @@
 // Sorts the log into the weeks of the road story.
 import time { Date }
 import ./journal { Entry, Event }
+import ./roads { StopId }
 
 pub data Week { monday: Date, entries: List<Entry> }
 
@@ -56,6 +57,12 @@ pub fn of(log: [Entry]) -> List<Week> {
   }
 
   weeks
+}
+
+// Gathers the rides that left their stop unfinished, by stop, in the order of the map's numbers.
+pub fn Week.regular_runs(self) -> List<(StopId, List<Entry>)> {
+  by_stop = @entries.filter(entry => entry.is_early_ride()).group_by(entry => entry.stop)
+  by_stop.map((stop, rides) => (stop, rides)).sorted_by(((stop, _)) => stop)
 }
 
 // Counts the days with no entry, from the journal's first day until yesterday.
