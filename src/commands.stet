@@ -30,6 +30,8 @@ fn Talk.help(edit self) {
 
 fn Talk.act(edit self, action: Action, number: Int?) {
   claim action is :did or same_reports(old @book, @book)
+  claim keeps_the_question(old @book, @book)
+    or (action is :did and rides_the_sign(old @book, @book))
 
   id = @stop_meant(number) else return @said.say("Which stop? Say map to see their numbers.")
   if not @book.roads.is_ahead(id) { return @said.say("{@quoted(id)} is already behind you.") }
@@ -41,6 +43,9 @@ fn Talk.act(edit self, action: Action, number: Int?) {
     :road if @book.roads.is_destination(id) => @question = :words(:nearer(id))
     :road => @question = :words(:detour(id))
     :reword => @question = :words(:reword(id))
+    :repeat if @book.roads.is_destination(id) =>
+      @said.say("A destination is reached once. Repeat a stop on the way to it.")
+    :repeat => @question = :rides(id)
     :did => @report(id, :ride)
     :pick => @pick(id)
     :drop => {
@@ -58,7 +63,7 @@ fn Talk.stop_meant(self, number: Int?) -> StopId? {
   }
 
   match @question.restarted() {
-    :words(:nearer(id) | :detour(id) | :reword(id)) => id
+    :words(:nearer(id) | :detour(id) | :reword(id)) | :rides(id) => id
     :words(:hope) => none
     else => @book.sign?.stop
   }

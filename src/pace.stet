@@ -101,20 +101,31 @@ fn Pace.appeal(self, candidate: Step) -> Int {
   @distance_chance(candidate.distance) * @kind_chance(candidate.kind) / (1 + 2 * off_aim)
 }
 
-// Returns the stop that suits the writer best. A tie goes to the one that was written last.
-pub fn choose(book: Journal) -> StopId? {
-  claim if result is some(id) { book.can_offer(id) }
+// Returns the stop that suits the writer best. A tie goes to the one that was written last. A stop
+// with more rides to come gives its turn only to another, and never to a destination.
+pub fn choose(book: Journal, in_place_of: StopId? = none) -> StopId? {
+  claim if result is some(id) {
+    book.can_offer(id) and may_have_the_turn(book, id, in_place_of)
+  }
+
   claim if result is none {
-    every id in 0..book.roads.stops.size { not book.can_offer(id) }
+    every id in 0..book.roads.stops.size {
+      not (book.can_offer(id) and may_have_the_turn(book, id, in_place_of))
+    }
   }
 
   learned = Pace.of(book)
   var best: StopId? = none, best_appeal = 0
   for id in 0..book.roads.stops.size {
     if not book.can_offer(id) { continue }
+    if in_place_of is some(ridden) and (id == ridden or book.roads.is_destination(id)) { continue }
     appeal = learned.appeal(book.step(id))
     if best is none or appeal >= best_appeal { (best, best_appeal) = (id, appeal) }
   }
 
   best
+}
+
+spec fn may_have_the_turn(book: Journal, id: StopId, in_place_of: StopId?) -> Bool {
+  in_place_of is none or (in_place_of != id and book.roads.stops[id].toward is not none)
 }

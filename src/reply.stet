@@ -18,6 +18,7 @@ pub table Action | purpose: Str {
   nearer         | "write a nearer stop on the way to it"
   road           | "drop it, and take another road"
   reword         | "give it new words"
+  repeat         | "say how many rides it takes"
   did            | "report that you got there"
   pick           | "put it on the sign"
   drop           | "let it go, with the stops that lead to it"

@@ -2,11 +2,11 @@
 part commands
 
 import time { Date }
-import ./journal { Entry, Journal, Outcome, asks_nothing_new, keeps_the_question }
+import ./journal { Journal, Outcome, asks_nothing_new, keeps_the_question, report_of }
 import ./pace { Pace }
 import ./page { Page }
 import ./reply { Action, Verb }
-import ./roads { StopId, keeps_the_past }
+import ./roads { RideCount, StopId, keeps_the_past, most_rides }
 import ./step { Distance, Kind, Step, tidy }
 import ./story
 import ./views
@@ -20,6 +20,7 @@ type Question =
   | words(Purpose)
   | distance(Purpose, Text)
   | kind(Purpose, Text, Distance)
+  | rides(StopId)
 
 pub type Talk {
   pub readonly book: Journal,
@@ -39,7 +40,7 @@ pub type Talk {
     same_reports(old @book, @book)
   }
 
-  claim every method except [hear, obey, undo, answer, answer_moved, report] {
+  claim every method except [hear, obey, undo, act, answer, answer_moved, report, ride_on] {
     keeps_the_question(old @book, @book)
   }
 
@@ -78,9 +79,11 @@ pub fn Talk.hear(edit self, typed: Str, today: Date) {
     takes_down(reply.outcome_of(said), today, old @book, @book)
   }
 
-  // While the sign stays as it is, no line but an answer or undo changes whether it's due.
+  // While the sign stays as it is, no line but an answer or undo changes whether it's due. Saying
+  // "did" of the sign's own stop is an answer.
   claim if reply.outcome_of(said) is none and meant != :general(:undo) {
     keeps_the_question(old @book, @book)
+      or (meant is some(:on_stop(:did, _)) and rides_the_sign(old @book, @book))
   }
 
   // No line but undo makes a sign due, whether its words went up today or it's had its answer.
@@ -175,6 +178,7 @@ fn Talk.ask(edit self) {
       "What kind of step is it? Press Enter if it's none of these.",
       Kind.all.map(each => each.label),
     )
+    :rides(id) => @said.say("How many rides should {@quoted(id)} take in all? Enter leaves it.")
   }
 }
 
@@ -220,6 +224,7 @@ fn Talk.answer(edit self, line: Str) {
 
       @write(purpose, Step { words, distance, kind })
     }
+    :rides(id) => @answer_rides(id, line)
   }
 }
 
@@ -241,14 +246,18 @@ fn Talk.answer_moved(edit self, line: Str) {
 }
 
 fn Talk.report(edit self, id: StopId, outcome: Outcome) {
-  claim @book.log
-    == old @book.log
-      + [Entry { date: old @today, event: :report(outcome), stop: id, step: old @book.step(id) }]
-  claim outcome is not :ride or keeps_the_question(old @book, @book)
+  claim @book.log == old @book.log + [report_of(old @book, id, outcome, old @today)]
+  claim outcome is not :ride
+    or keeps_the_question(old @book, @book)
+    or rides_the_sign(old @book, @book)
 
   @book.report(id, outcome, @today)
   match outcome {
-    :ride => @aim_farther(id)
+    :ride if @book.roads.is_ahead(id) => @ride_on(id)
+    :ride => {
+      @cheer(id)
+      @aim_farther(id)
+    }
     :partway => {
       @said.say("Part of the way is still road behind you. Keep the same sign up.")
       @show_sign()
@@ -276,15 +285,30 @@ const consolations: List<Text> = [
 
 const cheers: List<Text> = ["That's a ride!", "Hop in!", "Brake lights, and a door swings open!"]
 
+// Follows a ride that left its stop unfinished. If that was on the sign, other steps get a turn.
+fn Talk.ride_on(edit self, id: StopId) {
+  run = @book.roads.stops[id].run else panic("only a marked stop is still ahead after a ride")
+  @said.say("That's ride {run.rides} of {run.wanted} to {@quoted(id)}.")
+  if @book.sign?.stop == id {
+    if pace.choose(@book, in_place_of: id) is some(other) { @book.hold(other, @today) }
+    @show_sign()
+  }
+
+  @move_on()
+}
+
+fn Talk.cheer(edit self, reached: StopId) {
+  if @book.roads.is_destination(reached) {
+    @said.say("You've arrived. {@quoted(reached)} was once just marker on cardboard.")
+  } else {
+    @said.say("{page.one_of(cheers, @book.log.size)} {@quoted(reached)} is behind you.")
+  }
+}
+
 fn Talk.aim_farther(edit self, reached: StopId) {
   claim only_fills_the_sign(old @book, @book)
 
-  next = @book.roads.stops[reached].toward else {
-    @said.say("You've arrived. {@quoted(reached)} was once just marker on cardboard.")
-    return @move_on()
-  }
-
-  @said.say("{page.one_of(cheers, @book.log.size)} {@quoted(reached)} is behind you.")
+  next = @book.roads.stops[reached].toward else return @move_on()
   is_too_far = @book.step(next).distance.is_beyond(Pace.of(@book).aim())
   if @book.roads.is_clear(next) and (is_too_far or not @book.can_offer(next)) {
     @question = :words(:nearer(next))
@@ -340,6 +364,26 @@ fn Talk.write(edit self, purpose: Purpose, written: Step) {
   }
 }
 
+fn Talk.answer_rides(edit self, id: StopId, line: Str) {
+  if reply.is_pass(line) { return @settle() }
+
+  fewest = max(@book.roads.rides_so_far(id), 1)
+  if line.to_int() is some(number) and fewest <= number <= most_rides { return @mark(id, number) }
+  @said.say("Give me a number from {fewest} to {most_rides}, or say skip.")
+}
+
+fn Talk.mark(edit self, id: StopId, wanted: RideCount) {
+  @book.mark(id, wanted, @today)
+  @said.say("Stop {id + 1} is marked for {wanted.with_noun("ride", "rides")}.")
+  if not @book.roads.is_ahead(id) {
+    @said.say("{@quoted(id)} is behind you.")
+    return @aim_farther(id)
+  }
+
+  if @book.sign?.stop == id { @show_sign() }
+  @move_on()
+}
+
 // Puts up a sign if there's none, and asks for whatever it would take if there's nothing to offer.
 fn Talk.move_on(edit self) {
   claim only_fills_the_sign(old @book, @book)
@@ -379,13 +423,14 @@ fn Talk.show_sign(edit self) {
   @said.cardboard(offered.words)
 
   destination = @book.roads.destination_of(held.stop)
-  @said.say(
-    if destination == held.stop {
-      "That's the destination itself."
-    } else {
-      "That's {offered.effort()}, on the way to {@quoted(destination)}."
-    }
-  )
+  if destination == held.stop { return @said.say("That's the destination itself.") }
+
+  var caption = "That's {offered.effort()}, on the way to {@quoted(destination)}."
+  if @book.roads.stops[held.stop].long_run() is some(run) {
+    caption.add(" Ride {run.rides + 1} of {run.wanted} is next.")
+  }
+
+  @said.say(caption)
 }
 
 fn Talk.quoted(self, id: StopId) -> Text { @book.step(id).quoted() }
@@ -399,11 +444,18 @@ spec fn only_fills_the_sign(was: Journal, now: Journal) -> Bool {
   now.roads == was.roads and (was.sign is none or now.sign == was.sign)
 }
 
+// The log has gained a ride to the stop that was on the sign, which left it unfinished.
+spec fn rides_the_sign(was: Journal, now: Journal) -> Bool {
+  now.log.size == was.log.size + 1
+    and now.log.last() is some(entry)
+    and entry.is_early_ride()
+    and was.sign?.stop == entry.stop
+}
+
 // The log has gained this answer about the sign, or nothing if there's no answer or no sign due.
 spec fn takes_down(answer: Outcome?, today: Date, was: Journal, now: Journal) -> Bool {
   if answer is some(outcome) and was.sign is some(held) and held.written != today {
-    step = was.roads.stops[held.stop].step
-    now.log == was.log + [Entry { date: today, event: :report(outcome), stop: held.stop, step }]
+    now.log == was.log + [report_of(was, held.stop, outcome, today)]
   } else {
     now.log == was.log
   }

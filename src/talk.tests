@@ -348,6 +348,92 @@ test "a hope that stalled twice can be written again, but stays off the sign" {
   expect talk.book.roads.is_ahead(1)
 }
 
+// The page (stop 2) is on the sign, and is marked for 3 rides.
+fn practicing() -> Talk {
+  var talk = first_day()
+  _ = talk.tell(["repeat", "3"])
+  talk
+}
+
+test "marking the sign's stop shows the sign, and leaves the day's question" {
+  var talk = first_day()
+  answer = talk.return_after(1, [each("repeat", "Repeat 2."), "999"])
+  expect answer.starts_with("Stop 2 is marked for 999 rides. Your sign from 4 January 2027")
+  expect answer.contains(`"Write a novel". Ride 1 of 999 is next. Did you get to`)
+
+  back_to_one = talk.tell(["repeat", "1"])
+  expect back_to_one.starts_with("Stop 2 is marked for 1 ride. Your sign")
+    and not back_to_one.contains("is next")
+  expect talk.tell(["yes"]).contains("is behind you")
+}
+
+test "only a whole number from the rides so far to 999 marks a stop" {
+  var talk = practicing()
+  _ = talk.tell(["did", "did", "repeat"])
+  before = talk.book
+  wrong = each("1", "0", "-3", "1000", "2.5", "3 rides", "ten", "yes", "no", "99999999999999999999")
+  expect talk.tell([wrong]).starts_with("Give me a number from 2 to 999, or say skip. How many")
+  expect talk.tell([each("", "skip")]) == "(map, story, help or quit)" and talk.book == before
+}
+
+test "a destination, or a stop that's closed, can't be marked" {
+  var talk = first_day()
+  expect talk.tell(["repeat 1"]).starts_with("A destination is reached once.")
+  expect talk.tell(["drop 1", each("repeat 1", "repeat 2")]).contains("already behind you")
+}
+
+test "commands work while the number is asked for, and are about that stop" {
+  var talk = first_day()
+  expect talk.tell(["nearer 1", "Join a class", "2", "2", "repeat 3", "map"])
+    .ends_with(`How many rides should "Join a class" take in all? Enter leaves it.`)
+  expect talk.tell(["did"]).contains(`"Join a class" is behind you`)
+}
+
+test "a marking can be taken back, even one that reached its stop" {
+  var talk = practicing()
+  _ = talk.tell(["did"])
+  before = talk.book
+  expect talk.tell(["repeat", each("1", "5"), "undo"]).starts_with("Taken back. How many rides")
+  expect talk.book == before
+}
+
+test "an early ride on the sign gives another step its turn" {
+  var talk = practicing()
+  _ = talk.tell(["nearer 1", "Join a class", "4", "2"])
+  expect talk.return_after(1, [each("yes", "did")])
+    .starts_with(`That's ride 1 of 3 to "Write a page". Your sign for tomorrow:`)
+  expect talk.sign_words() == "Join a class"
+}
+
+test "a destination doesn't get that turn, and the sign stays up with its day answered" {
+  var talk = practicing()
+  _ = talk.tell(["hope", "See Kyoto", ""])
+  answer = talk.return_after(1, [each("yes", "did")])
+  expect answer.contains("Your sign for tomorrow") and answer.contains("Ride 2 of 3 is next.")
+  expect talk.tell([each("yes", "no", "some")]).contains("until tomorrow")
+}
+
+test "an early ride that wasn't on the sign leaves the day's question" {
+  var talk = practicing()
+  _ = talk.tell(["nearer 1", "Join a class", "4", "2", "pick 3"])
+  expect talk.return_after(1, ["did 2"])
+    .starts_with(`That's ride 1 of 3 to "Write a page". Did you get to "Join a class"?`)
+}
+
+test "each ride in a day counts toward the pace" {
+  var talk = practicing()
+  expect talk.tell(["did", "did", "pace"]).contains("about an hour 2 rides")
+}
+
+test "no, yes, no keeps the words, and yes, no, no retires them for good" {
+  var talk = practicing()
+  (answers, is_kept) = each((["no", "yes", "no"], true), (["yes", "no", "no"], false))
+  for answer in answers { _ = talk.return_after(1, [answer, ""]) }
+  expect talk.book.can_offer(1) == is_kept
+  expect talk.tell(["did 2"]).contains("That's ride 2 of 3")
+  expect (talk.sign_words() == "Write a page") == is_kept
+}
+
 const any_lines: [Str] = [
   "",
   "yes",
@@ -362,6 +448,8 @@ const any_lines: [Str] = [
   "nearer",
   "road",
   "reword",
+  "repeat",
+  "repeat 2",
   "did",
   "pick",
   "drop",
