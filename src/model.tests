@@ -73,9 +73,11 @@ fn Player.follow_sign(edit self) {
   allowed = @record.may_be_suggested()
   if @record.sign is some(held) and not allowed.has(held.number) { @record.sign = none }
   if @record.sign is none and @talk.book.sign is some(chosen) {
-    expect allowed.has(chosen.stop + 1) and @sees("|")
-    @record.sign = Held { number: chosen.stop + 1, since: @today }
+    expect @record.may_go_up().has(chosen.stop + 1) and @sees("|")
+    (@record.sign, @record.gave_way) = (Held { number: chosen.stop + 1, since: @today }, none)
   }
+
+  expect @record.gave_way is none
 
   expect @talk.book.sign.map(held => (held.stop + 1, held.written))
     == @record.sign.map(held => (held.number, day(held.since)))
@@ -96,7 +98,9 @@ fn Player.check_drawing(self, at: Int) {
   if destination == held.number {
     expect @page[at + 1] == "that's the destination itself."
   } else {
-    expect @page[at + 1].ends_with("on the way to \"town {@record.word_of(destination)}\".")
+    place = @record.places[held.number - 1]
+    next = if place.takes > 1 { " ride {place.rides + 1} of {place.takes} is next." } else { "" }
+    expect @page[at + 1].ends_with("on the way to \"town {@record.word_of(destination)}\".{next}")
   }
 }
 
@@ -185,6 +189,44 @@ fn Player.write(edit self, command: Str, number: Int) {
   @check_question()
 }
 
+// Tries a number that's near the stop's rides so far, and sometimes too low.
+fn Player.repeat(edit self, number: Int) {
+  place = @record.places[number - 1]
+  @say("repeat {number}")
+  expect @sees("a destination is reached once") == (place.toward is none)
+  if place.toward is none { return }
+
+  rides = place.rides - 1 + @rng.below(6)
+  if rides < place.rides or rides < 1 {
+    @say("{rides}")
+    expect @sees("give me a number from {max(place.rides, 1)} to 999")
+    return @say("skip")
+  }
+
+  @record.mark(number, rides, @today)
+  @say("{rides}")
+  expect @sees("is behind you") == (rides == place.rides)
+  if rides > place.rides { @check_question() }
+}
+
+fn Player.did(edit self, number: Int) {
+  @record.ride(number, @today)
+  @say("did {number}")
+  place = @record.places[number - 1]
+  expect @sees("that's ride {place.rides} of {place.takes} to \"town {place.word}\".")
+    == (place.rides < place.takes)
+}
+
+fn Player.read_map(edit self) {
+  @say("map")
+  rows = @page[1].split('[').list()
+  for at, place in @record.places {
+    row = rows.first_where(line => line.contains("] {at + 1}. ")) else panic("a stop is missing")
+    expect row.starts_with("x]") == (place.rides == place.takes)
+    expect row.trim().ends_with("{place.rides} of {place.takes} rides)") == (place.takes > 1)
+  }
+}
+
 fn Player.take_turn(edit self) {
   wanted = @record.wanted()
   if wanted.is_empty() or @rng.below(20) == 0 {
@@ -201,7 +243,7 @@ fn Player.take_turn(edit self) {
     wanted[@rng.below(wanted.size)]
   }
 
-  match @rng.below(22) {
+  match @rng.below(27) {
     0..=3 => @write("nearer", number)
     4 => @write("road", number)
     5 => @write("reword", number)
@@ -213,10 +255,7 @@ fn Player.take_turn(edit self) {
         @check_question()
       }
     }
-    7 => {
-      @record.ride(number, @today)
-      @say("did {number}")
-    }
+    7 | 15 => @did(number)
     8 => {
       @record.drop(number, @today)
       @say("drop {number}")
@@ -225,6 +264,8 @@ fn Player.take_turn(edit self) {
     11 | 12 => for _ in 0..=@rng.below(3) { @undo() }
     13 => if @stays_overnight { @today += 1 }
     14 => @read_story()
+    16..=18 => @repeat(number)
+    19 => @read_map()
     else => {
       @leave()
       @come_back()
@@ -245,7 +286,7 @@ pub fn random_visits(seed: u32, turns: Int) -> List<Visit> {
 
 test "random visits keep the spec's rules" (seed: u32) {
   var player = Player(seed)
-  for _ in 0..100 { player.take_turn() }
+  for _ in 0..120 { player.take_turn() }
   player.read_story()
 }
 

@@ -1,17 +1,18 @@
 // What the random visits in model.tests have typed, and what the spec says follows from it. This is
 // kept without any of the journal's code. Stops are numbered from 1, as the writer sees them.
 
-pub data Place { word: Int, toward: Int?, is_closed: Bool = false, is_reached: Bool = false }
+pub data Place { word: Int, toward: Int?, is_closed: Bool = false, rides: Int = 0, takes: Int = 1 }
 pub data Held { number: Int, since: Int }
 
-pub type Deed = ride | stretch | wait | planning
+pub type Deed = ride | early_ride(number: Int) | stretch | wait | marking(rides: Int) | planning
 pub data Note { day: Int, deed: Deed, word: Int }
 
 pub data Record {
   places: List<Place> = [],
-  stalls: List<(Int, Int)> = [],  // a stop, and its word at the time
+  stalls: List<(Int, Int)> = [],  // a stop with no ride since, and its word at the time
   banned: List<Int> = [],
   sign: Held? = none,
+  gave_way: Int? = none,  // the stop whose early ride has just taken it off the sign
   notes: List<Note> = [],
 }
 
@@ -43,6 +44,15 @@ pub fn Record.may_be_suggested(self) -> List<Int> {
   })
 }
 
+// The stops that the next sign may be on.
+pub fn Record.may_go_up(self) -> List<Int> {
+  ridden = @gave_way else return @may_be_suggested()
+  others = @may_be_suggested()
+    .filter(number => { number != ridden and @places[number - 1].toward is not none })
+
+  if others.is_empty() { [ridden] } else { others }
+}
+
 fn Record.note(edit self, number: Int, deed: Deed, today: Int) {
   @notes.push(Note { day: today, deed, word: @word_of(number) })
 }
@@ -58,17 +68,31 @@ pub fn Record.drop(edit self, number: Int, today: Int) {
 }
 
 pub fn Record.ride(edit self, number: Int, today: Int) {
-  @note(number, :ride, today)
-  @places[number - 1].is_closed = true
-  @places[number - 1].is_reached = true
+  for other in @wanted() {
+    if other != number and @road_from(other).has(number) { @places[other - 1].is_closed = true }
+  }
+
+  @stalls.retain(((stop, _)) => stop != number)
+  @places[number - 1].rides += 1
+  if @places[number - 1].rides == @places[number - 1].takes {
+    @places[number - 1].is_closed = true
+    return @note(number, :ride, today)
+  }
+
+  @note(number, :early_ride(number), today)
+  if @sign?.number == number { (@sign, @gave_way) = (none, number) }
+}
+
+pub fn Record.mark(edit self, number: Int, rides: Int, today: Int) {
+  @note(number, :marking(rides), today)
+  @places[number - 1].takes = rides
+  @places[number - 1].is_closed = @places[number - 1].rides == rides
 }
 
 fn Record.stall(edit self, number: Int, today: Int) {
   @note(number, :wait, today)
   word = @places[number - 1].word
-  if @stalls.any(((stop, was)) => was == word and not @places[stop - 1].is_reached) {
-    @banned.push(word)
-  }
+  if @stalls.any(((_, was)) => was == word) { @banned.push(word) }
 
   @stalls.push((number, word))
   @sign = none

@@ -62,20 +62,31 @@ fn counted(notes: [Note]) -> Text {
 
   var parts = List<Text>()
   for (deed, one, many) in nouns {
-    count = notes.count(note => note.deed == deed)
+    count =
+      notes.count(note => note.deed == deed or (deed is :ride and note.deed is :early_ride(_)))
     if count > 0 { parts.push(count.with_noun(one, many)) }
   }
 
   if parts.is_empty() { "nothing reported" } else { parts.join(", ") }
 }
 
-// Each report has one sentence, in order, with its own day and words. Silence has only the last.
+// Each marking and report has one sentence, in order, with its own day and words. But early rides
+// come after those, with a sentence for each stop. Silence has only the last.
 fn check_chapter(chapter: Str, notes: [Note], quiet_days: Int) {
   var sentences = chapter.split_text(". ").list()
   if quiet_days > 0 {
     days = quiet_days.with_noun("quiet day", "quiet days")
     last = sentences.pop() else panic("the chapter is empty")
     expect scenery.any(view => last == "the week also had {days} of {view}.")
+  }
+
+  ridden = notes.filter_map(note => if note.deed is :early_ride(number) { number } else { none })
+  for number in reverse 1..=(ridden.max() else 0) {
+    rides = notes.filter(note => note.deed == :early_ride(number))
+    latest = rides.last() else continue
+    count = if rides.size == 1 { "1 ride" } else { "{rides.size} rides" }
+    sentence = sentences.pop() else panic("a regular run wasn't told")
+    expect sentence.trim_suffix(".") == "the regular run to \"town {latest.word}\" gave you {count}"
   }
 
   monday = notes[0].day.floor_div(7) * 7
@@ -87,7 +98,8 @@ fn check_chapter(chapter: Str, notes: [Note], quiet_days: Int) {
   }
 
   expect told.all(note => notes.has(note))
-  expect told.filter(note => note.deed != :planning) == notes.filter(note => note.deed != :planning)
+  expect told.filter(note => note.deed != :planning)
+    == notes.filter(note => note.deed is not :planning | :early_ride(_))
 }
 
 // None of these blames the writer. Hold any new one to that before you add it here.
@@ -104,6 +116,10 @@ fn town_in(sentence: Str) -> Int? {
 }
 
 fn deed_in(sentence: Str) -> Deed {
+  if sentence.contains("you marked") and sentence.cut_text("\" for ").1 is some(rest) {
+    return :marking(rest.cut(' ').0.to_int() else panic("a marking has no number: {sentence}"))
+  }
+
   phrases = [
     (Deed.ride, "took you to"),
     (:ride, "dropped you at"),
