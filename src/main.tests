@@ -98,6 +98,31 @@ test "days when the sign was touched are told with their answers" with scenarios
   })
 }
 
+const scales_for_a_week: [u8] = embed "samples/scales_for_a_week.txt"
+const scales_cut_short: [u8] = embed "samples/scales_cut_short.txt"
+
+test "one step is marked, ridden, waited on, reworded and reached" with scenarios {
+  with_tool(() => {
+    printed = [
+      visit_on(4, "Play a gig\nPractice scales\n1\n4\nrepeat 1\nrepeat\n1000\n5\n"),
+      visit_on(5, "repeat 2\n4\nyes\nno\ndid\nundo\nmap\n"),
+      visit_on(6, "no\n\ndid\n"),
+      visit_on(7, "repeat\n\nno\n\n"),
+      visit_on(8, "no\nreword\nPlay one scale\n1\n4\nnearer 1\nCall a venue\n1\n3\n"),
+      visit_on(11, "yes\ndid 2\nmap\n"),
+      run_command("--journal j --today 2027-01-12 story").stdout,
+    ]
+    expect printed.join("") == scales_for_a_week.utf8_lossy()
+  })
+}
+
+test "a step that's marked for the rides it has had is reached" with scenarios {
+  with_tool(() => {
+    typed = "Play a gig\nPractice scales\n1\n4\nrepeat\n10\ndid\ndid\nrepeat\n1\n2\n\nstory\nhelp\n"
+    expect visit_on(4, typed) == scales_cut_short.utf8_lossy()
+  })
+}
+
 test "a step with no spaces is cut to fit the cardboard" with scenarios {
   with_tool(() => {
     words = "駅前の小さなパン屋さんに電話して来週の土曜日に見学できるかどうか店長に聞いてみる"
@@ -170,6 +195,15 @@ test "an old journal keeps its retired words, even if their list is lost" with s
     expect visit.contains("|   WALK   |")
       and visit.contains("In all: 2 rides, 1 stretch on foot, 2")
     expect visit.contains("has stood by the road twice") and not visit.contains("RUN 5K")
+  })
+}
+
+test "a stop in an old journal can be marked and ridden" with scenarios {
+  with_tool(() => {
+    _ = run_command(monday)
+    write_file("j/journal.json", first_layout)
+    expect visit_on(9, "repeat\n3\nyes\n").contains(`That's ride 1 of 3 to "Walk".`)
+    expect visit_on(9, "map\n").contains("[>] 5. Walk (a few minutes of practicing; 1 of 3 rides)")
   })
 }
 
@@ -260,7 +294,8 @@ test "whatever fails, each report and undo that was confirmed is kept" with scen
     ("no", "What's a stop", "1 wait"),
     ("undo", "Taken back", "nothing reported"),
     ("some", "Part of the way", "1 stretch on foot"),
-    ("did", "is behind you", "1 ride, 1 stretch on foot"),
+    ("repeat\n2\ndid", "That's ride 1 of 2", "1 ride, 1 stretch on foot"),
+    ("did", "is behind you", "2 rides, 1 stretch on foot"),
   ]
 
   with_tool(() => {
@@ -275,6 +310,9 @@ test "whatever fails, each report and undo that was confirmed is kept" with scen
     confirmed =
       (exchanges.find_last_where(((_, said, _)) => visit.stdout.contains(said)) else -1) + 1
     expect totals[confirmed..].first_items(2).any(total => story.contains("In all: {total}."))
+    if visit.stdout.contains("is marked for") {
+      expect run_command("{monday} map").stdout.contains(" of 2 rides)")
+    }
   })
 }
 
