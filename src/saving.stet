@@ -47,17 +47,17 @@ fn Entry.fits(self, map: Roads) -> Bool {
 
 // Whether each marked stop has had just the rides that the log has for it.
 fn runs_match(map: Roads, log: [Entry]) -> Bool {
-  var rides = Map<StopId, Int>()
+  var rides = List.filled(map.stops.size, 0)
   for at, entry in log {
-    invariant every id: StopId {
-      (rides.get(id) else 0) == log[..at].count(earlier => is_ride_to(earlier, id))
+    invariant every id in 0..map.stops.size {
+      rides[id] == log[..at].count(earlier => is_ride_to(earlier, id))
     }
 
-    if entry.event is :report(:ride) { rides.increment(entry.stop) }
+    if entry.event is :report(:ride) { rides[entry.stop] += 1 }
   }
 
   for id, stop in map.stops {
-    if stop.run is some(run) and run.rides != (rides.get(id) else 0) { return false }
+    if stop.run is some(run) and run.rides != rides[id] { return false }
   }
 
   true
