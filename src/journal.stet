@@ -212,8 +212,9 @@ pub fn Journal.report(edit self, id: StopId, outcome: Outcome, today: Date) {
     }
   }
 
+  step = copy @step(id)
   rides_left = if outcome is :ride { @roads.ride(id) } else { none }
-  @log.push(Entry { date: today, event: :report(outcome), stop: id, step: @step(id), rides_left })
+  @log.push(Entry { date: today, event: :report(outcome), stop: id, step, rides_left })
   keeps_the_sign = rides_left is not none and @sign?.stop == id
   match outcome {
     :ride if keeps_the_sign => @sign = Sign { stop: id, written: today }
@@ -297,4 +298,29 @@ pub proof fn sign_is_never_toward_a_closed_stop(journal: Journal, sign: Sign, en
   claim sign.stop != entry.stop and not comes_before(journal.roads.stops, sign.stop, entry.stop)
 
   roads.only_ahead_after_ahead(journal.roads, sign.stop, entry.stop)
+}
+
+// By the writer's own reports, a marked stop has no ride too many, and is reached by the last.
+pub proof fn marked_stop_is_reached_by_its_rides(journal: Journal, id: StopId, run: roads.Run) {
+  require journal.roads.has(id), journal.roads.stops[id].run == run
+
+  spec reported = journal.log.count(entry => entry.event is :report(:ride) and entry.stop == id)
+  claim reported <= run.wanted
+  claim (journal.roads.stops[id].status is :reached) == (reported == run.wanted)
+}
+
+// Words that got two waits on a stop, with no ride to it in between, aren't on the sign.
+pub proof fn two_waits_keep_words_off_the_sign(journal: Journal, first: Int, second: Int) {
+  spec log = journal.log
+
+  require 0 <= first < second < log.size, log[first].stop == log[second].stop
+  require log[first].event is :report(:stall), log[second].event is :report(:stall)
+  require log[first].step.key() == log[second].step.key()
+  require every at in first..second {
+    log[at].event is not :report(:ride) or log[at].stop != log[first].stop
+  }
+
+  claim if journal.sign is some(held) { journal.step(held.stop).key() != log[first].step.key() }
+
+  stalls.stays_stalled_twice(log, log[first].step.key(), second)
 }

@@ -96,6 +96,7 @@ pub fn Roads.reword(edit self, id: StopId, take step: Step) {
 pub fn Roads.mark(edit self, id: StopId, wanted: RideCount) {
   require @is_ahead(id), not @is_destination(id), @rides_so_far(id) <= wanted
   claim @stops[id].run == Run { rides: old @rides_so_far(id), wanted }
+  claim only_passes_others(old @stops, @stops, id)
 
   rides = @rides_so_far(id)
   if rides == wanted {
@@ -110,6 +111,7 @@ pub fn Roads.mark(edit self, id: StopId, wanted: RideCount) {
 pub fn Roads.ride(edit self, id: StopId) -> RideCount? {
   require @is_ahead(id)
   claim if result is none { @stops[id].status is :reached } else { @is_clear(id) }
+  claim only_passes_others(old @stops, @stops, id)
 
   @pass_stops_before(id)
   if edit @stops[id].run is some(run) {
@@ -123,7 +125,7 @@ pub fn Roads.ride(edit self, id: StopId) -> RideCount? {
 
 pub fn Roads.drop(edit self, id: StopId) {
   require @is_ahead(id)
-  claim @stops[id].status is :dropped
+  claim @stops[id].status is :dropped and only_passes_others(old @stops, @stops, id)
 
   @pass_stops_before(id)
   @stops[id].status = :dropped
@@ -132,8 +134,8 @@ pub fn Roads.drop(edit self, id: StopId) {
 // Closes the unfinished stops that lead to this one.
 fn Roads.pass_stops_before(edit self, id: StopId) {
   require @is_ahead(id)
-  claim @stops.size == (old @stops).size and @stops[id] == (old @stops)[id] and @is_clear(id)
-  claim every other, was in old @stops { is_kept_or_passed(@stops, other, was, id) }
+  claim @stops[id] == (old @stops)[id] and @is_clear(id)
+  claim only_passes_others(old @stops, @stops, id)
 
   // A stop comes after the one that it leads to, so one pass reaches the end of every road.
   for at in id + 1..@stops.size {
@@ -149,6 +151,11 @@ pub spec fn keeps_the_past(earlier: [Stop], now: [Stop]) -> Bool {
   earlier.size <= now.size and every id, was in earlier {
     now[id].toward == was.toward and (was.status is :ahead or now[id] == was)
   }
+}
+
+spec fn only_passes_others(earlier: [Stop], now: [Stop], goal: Int) -> Bool {
+  now.size == earlier.size
+    and every other, was in earlier { other == goal or is_kept_or_passed(now, other, was, goal) }
 }
 
 // A stop is left as it was, unless it led to `goal`, or has lost the stop that it led to.

@@ -47,6 +47,10 @@ fn Entry.fits(self, map: Roads) -> Bool {
 
 // Whether each marked stop has had just the rides that the log has for it.
 fn runs_match(map: Roads, log: [Entry]) -> Bool {
+  claim result == every id, stop in map.stops {
+    if stop.run is some(run) { run.rides == log.count(entry => is_ride_to(entry, id)) }
+  }
+
   var rides = List.filled(map.stops.size, 0)
   for at, entry in log {
     invariant every id in 0..map.stops.size {

@@ -62,3 +62,12 @@ pub spec fn is_stall_on(entry: Entry, key: Str) -> Bool {
 pub spec fn is_ride_to(entry: Entry, stop: StopId) -> Bool {
   entry.event is :report(:ride) and entry.stop == stop
 }
+
+// No later entry undoes a stall that came while an earlier one still counted.
+pub proof fn stays_stalled_twice(log: [Entry], key: Str, at: Int) {
+  require 0 <= at < log.size, is_stall_on(log[at], key), stall_still_counts(log[..at], key)
+  claim stalled_twice(log, key)
+  decreases log.size
+
+  if at < log.size - 1 { stays_stalled_twice(log[..log.size - 1], key, at) }
+}

@@ -287,6 +287,8 @@ const cheers: List<Text> = ["That's a ride!", "Hop in!", "Brake lights, and a do
 
 // Follows a ride that left its stop unfinished. If that was on the sign, other steps get a turn.
 fn Talk.ride_on(edit self, id: StopId) {
+  claim (old @book).sign?.stop == id or only_fills_the_sign(old @book, @book)
+
   run = @book.roads.stops[id].run else panic("only a marked stop is still ahead after a ride")
   @said.say("That's ride {run.rides} of {run.wanted} to {@quoted(id)}.")
   if @book.sign?.stop == id {
@@ -365,6 +367,8 @@ fn Talk.write(edit self, purpose: Purpose, written: Step) {
 }
 
 fn Talk.answer_rides(edit self, id: StopId, line: Str) {
+  claim @book.sign == old @book.sign or @book.sign?.stop != old @book.sign?.stop
+
   if reply.is_pass(line) { return @settle() }
 
   fewest = max(@book.roads.rides_so_far(id), 1)

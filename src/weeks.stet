@@ -61,6 +61,19 @@ pub fn of(log: [Entry]) -> List<Week> {
 
 // Gathers the rides that left their stop unfinished, by stop, in the order of the map's numbers.
 pub fn Week.regular_runs(self) -> List<(StopId, List<Entry>)> {
+  claim every (stop, rides) in result {
+    not rides.is_empty()
+      and rides
+        == @entries.filter(entry => entry.is_early_ride()).filter(entry => entry.stop == stop)
+  }
+
+  // No such ride is left out, and no stop comes twice.
+  claim every entry in @entries {
+    not entry.is_early_ride() or any (stop, _) in result { stop == entry.stop }
+  }
+
+  claim every at in 1..result.size { result[at - 1].0 < result[at].0 }
+
   by_stop = @entries.filter(entry => entry.is_early_ride()).group_by(entry => entry.stop)
   by_stop.map((stop, rides) => (stop, rides)).sorted_by(((stop, _)) => stop)
 }
