@@ -59,7 +59,9 @@ None.
 - The sign stays up until it gets a ride or a "no", another is picked, or it's no longer next on a
   wanted road. Writing a step on another road doesn't replace it.
 - A stop takes one ride unless `repeat` marks it for more. The number is its rides in all, from those
-  that it has had (at least 1) to 999, in digits alone. A destination can't be marked.
+  that it has had (at least 1) to 999. As in a menu, "5." or "5 rides" is asked for again.
+- A destination can't be marked.
+- `undo` of a marking asks for the number again, as `undo` of a rewording asks for the words.
 - Marking a stop for the rides that it has had reaches it, with no new ride. Any other marking leaves
   the sign and the day's question as rewording in the same words does.
 - Each yes or `did` is one ride, even several in a day, and counts toward the pace.
