@@ -1,7 +1,10 @@
 # Notes
 
 ## Open questions about the spec
-None.
+- Should a stop be reopenable while the stop that it leads to is closed? The ticket for `reopen` puts
+  it on the sign and opens no other stop, but then the sign would lead nowhere that's still wanted
+  (rule 1). So it's refused for now, even if the closed stop is only partway to a wanted destination.
+  A stop on the way to one that's been reached can therefore never be reopened.
 
 ## Rules that must always hold
 1. The step on my sign leads toward a destination that I still want.
@@ -18,6 +21,9 @@ None.
 9. The cardboard shows every character of my words, in order, in rows of at most 40 columns.
 10. A marked stop never has more rides than it's marked for, and is reached exactly when it has that
     many.
+11. A stop that I reached stays reached, unless I `undo` in that visit.
+12. Reopening opens no stop but the one that I named.
+13. Reopening never adds or removes a ride, a stretch on foot or a wait.
 
 ## Other rules
 - A step that "stalls repeatedly" is one that has stalled twice, with no ride to it in between.
@@ -76,6 +82,16 @@ None.
   if a marking later reaches the stop.
 - The story leaves out a nearer stop that's the next entry in its week after a ride, even a ride that
   left its stop unfinished.
+- `reopen` makes a stop that's dropped or no longer needed unfinished again, with its number, place,
+  step, marking and rides. No other stop changes, not even one that `road` put in its place.
+- A reopened stop goes on the sign, dated today, as a picked one does. An unfinished or reached stop
+  isn't reopened, and the question is asked again.
+- Nor is a stop that leads to a closed one (rule 1). The traveler names the stop to reopen first, or
+  the reached one that keeps it closed.
+- A stop whose words are retired is reopened, so that it can be reworded, but stays off the sign
+  (rule 3). A sign on the stop that it leads to comes down (rule 2), and any other stays as it is.
+- Reopening forgets no stall, and doesn't alter the pace.
+- Each reopening is told in the story, and the earlier drop is still told on its own day.
 - The next sign is chosen from the last 30 reports, by how often each size and kind got a ride. It
   leans a size farther after a ride, unless that size keeps stalling, and nearer after a stall. A tie
   goes to the newest stop.
