@@ -3,7 +3,9 @@ part saving
 
 import json { Json }
 import time { Date }
-import ./roads { RideCount, Roads, StopId, comes_before, keeps_the_past, leads_somewhere_wanted }
+import ./roads {
+  RideCount, Roads, StopId, comes_before, keeps_the_past, leads_somewhere_wanted, reopens_only,
+}
 import ./stalls { is_ride_to, stall_still_counts, stalled_twice }
 import ./step { Step, key_of }
 
@@ -20,6 +22,7 @@ pub type Event =
   | dropped
   | report(Outcome)
   | marked(RideCount)
+  | reopened
 
 // An entry has its own copy of the step, since the stop may be reworded later.
 pub data Entry {
@@ -50,10 +53,11 @@ pub type Journal {
   // The map agrees with what the writer said.
   claim every entry in @log {
     stop = @roads.stops[entry.stop]
-    (entry.event is not :report(:ride)
-        or if entry.is_early_ride() { stop.run is not none } else { stop.status is :reached })
-      and (entry.event is not :dropped or stop.status is :dropped)
+    entry.event is not :report(:ride)
+      or if entry.is_early_ride() { stop.run is not none } else { stop.status is :reached }
   }
+
+  claim drops_are_kept(@roads.stops, @log)
 
   // A marked stop has had exactly the rides that were reported to it.
   claim every id, stop in @roads.stops {
@@ -63,8 +67,8 @@ pub type Journal {
   // The worn-out words are exactly those that the log says stalled twice.
   claim every key: Text { @worn_out.has(key) == stalled_twice(@log, key) }
 
-  // A closed stop stays closed, and the log only grows.
-  claim every method { keeps_the_past(old @roads.stops, @roads.stops) }
+  // A closed stop stays closed until it's reopened, and the log only grows.
+  claim every method except [reopen] { keeps_the_past(old @roads.stops, @roads.stops) }
   claim every method {
     (old @log).size <= @log.size and @log[..(old @log).size] == old @log
   }
@@ -174,6 +178,17 @@ pub fn Journal.drop(edit self, id: StopId, today: Date) {
   @sign = if_still_clear(@sign, @roads)
 }
 
+// A sign on the stop that this one leads to comes down, since that's no longer next.
+pub fn Journal.reopen(edit self, id: StopId, today: Date) {
+  require @roads.can_reopen(id)
+  claim reopens_only(old @roads.stops, @roads.stops, id) and @roads.is_clear(id)
+  claim @log == old @log + [Entry { date: today, event: :reopened, stop: id, step: @step(id) }]
+
+  @log.push(Entry { date: today, event: :reopened, stop: id, step: @step(id) })
+  @roads.reopen(id)
+  @sign = if_still_clear(@sign, @roads)
+}
+
 // A ride can be reported for any stop at any time. The other outcomes are answers about the sign.
 pub fn Journal.report(edit self, id: StopId, outcome: Outcome, today: Date) {
   require @roads.is_ahead(id), outcome is :ride or @due(today) == id
@@ -237,6 +252,19 @@ fn if_still_clear(sign: Sign?, map: Roads) -> Sign? {
   if sign is some(held) and map.is_clear(held.stop) { sign } else { none }
 }
 
+// Each stop that the log drops is dropped on the map, unless a later entry reopens it.
+spec fn drops_are_kept(stops: [roads.Stop], log: [Entry]) -> Bool {
+  every at, entry in log {
+    entry.event is not :dropped
+      or stops.get(entry.stop)?.status == :dropped
+      or is_reopened_from(log, at, entry.stop)
+  }
+}
+
+pub spec fn is_reopened_from(log: [Entry], start: Size, id: StopId) -> Bool {
+  any later in start..log.size { log[later].event is :reopened and log[later].stop == id }
+}
+
 // How many rides a stop would still need after its next one, unless that would reach it.
 pub spec fn rides_left_after_one(book: Journal, id: StopId) -> RideCount? {
   run = try (try book.roads.stops.get(id)).run
@@ -291,10 +319,16 @@ pub proof fn sign_is_on_a_wanted_open_road(journal: Journal, sign: Sign, other: 
   if journal.roads.is_ahead(other) { roads.nothing_before_clear(journal.roads, other, sign.stop) }
 }
 
-// Once the writer has dropped or reached a stop, the sign is never on it or on the way to it.
-pub proof fn sign_is_never_toward_a_closed_stop(journal: Journal, sign: Sign, entry: Entry) {
-  require journal.sign == sign, journal.log.has(entry), entry.event is :dropped | :report(:ride)
-  require not entry.is_early_ride()
+// Once the writer has reached a stop, or dropped it and not reopened it, the sign is never on it or
+// on the way to it.
+pub proof fn sign_is_never_toward_a_closed_stop(journal: Journal, sign: Sign, at: Size) {
+  require journal.sign == sign, at < journal.log.size
+
+  spec entry = journal.log[at]
+
+  require entry.event is :dropped | :report(:ride), not entry.is_early_ride()
+  require entry.event is not :dropped or not is_reopened_from(journal.log, at, entry.stop)
+
   claim sign.stop != entry.stop and not comes_before(journal.roads.stops, sign.stop, entry.stop)
 
   roads.only_ahead_after_ahead(journal.roads, sign.stop, entry.stop)

@@ -180,6 +180,66 @@ test "a saved journal whose map and log disagree on a stop's rides is refused" {
   expect json.try_decode<Journal>(saved.replace(was, now)) is none
 }
 
+test "a reopened stop is as it was, with its marking and rides" {
+  var journal = sample()
+  journal.mark(1, 30, day(0))
+  journal.report(1, :ride, day(1))
+  before = journal.roads
+  journal.drop(each(0, 1), day(2))
+  if not journal.roads.is_ahead(0) { journal.reopen(0, day(3)) }
+  journal.reopen(1, day(3))
+  expect journal.roads == before
+}
+
+test "reopening takes down a sign on the stop beyond it, and leaves any other" {
+  var journal = sample()
+  detour = journal.add_detour(1, a_step("Dictate a page"), day(0))
+  journal.hold(detour, day(0))
+  journal.reopen(1, day(1))
+  expect journal.due(day(1)) == detour
+
+  for id in [1, detour] { journal.drop(id, day(1)) }
+  journal.hold(0, day(1))
+  journal.reopen(1, day(1))
+  expect journal.sign is none
+}
+
+test "reopening doesn't forget a wait" {
+  var journal = sample()
+  journal.try_out(1, :stall, 1)
+  journal.drop(1, day(1))
+  journal.reopen(1, day(1))
+  journal.try_out(1, :stall, 2)
+  expect not journal.can_offer(1)
+}
+
+test "a saved journal reads back, whatever becomes of a reopened stop" {
+  var journal = sample()
+  journal.drop(1, day(5))
+  journal.reopen(1, day(each(1, 5, 9)))
+  match each(roads.Status.all) {
+    :ahead => {}
+    :reached => journal.report(1, :ride, day(9))
+    :dropped => journal.drop(1, day(9))
+    :passed => journal.drop(0, day(9))
+  }
+
+  expect json.try_decode<Journal>(json.encode(journal)) == journal
+}
+
+test "a saved map's lost drop isn't excused by an earlier reopening, or another stop's" {
+  var journal = sample()
+  other = journal.add_hope(a_step("See Kyoto"), day(0))
+  for id in [1, other] { journal.drop(id, day(1)) }
+  journal.reopen(1, day(1))
+  journal.drop(1, day(1))
+  journal.reopen(other, day(1))
+
+  saved = json.encode(journal)
+  expect json.try_decode<Journal>(saved) == journal
+  expect json.try_decode<Journal>(saved.replace(`"status":"dropped"`, `"status":"ahead"`)) is none
+}
+
 fn with_worn_out_list(journal: Journal, keys: [Text]) -> Text {
   json.encode(Saved { ..journal.stand_in(), worn_out: Set.of(keys) })
 }

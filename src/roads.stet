@@ -43,7 +43,7 @@ pub type Roads { pub readonly stops: List<Stop> = [] }
     }
   }
 
-  claim every method { keeps_the_past(old @stops, @stops) }
+  claim every method except [reopen] { keeps_the_past(old @stops, @stops) }
 
 pub Roads is Json
 
@@ -56,6 +56,13 @@ pub fn Roads.is_destination(self, id: StopId) -> Bool { @stops[id].toward is non
 // Whether the writer could set out for this stop now.
 pub fn Roads.is_clear(self, id: StopId) -> Bool {
   @is_ahead(id) and not @stops.any(stop => stop.toward == id and stop.status is :ahead)
+}
+
+// Whether this stop was closed without being reached, and would lead somewhere that's still wanted.
+pub fn Roads.can_reopen(self, id: StopId) -> Bool {
+  @has(id)
+    and @stops[id].status is :dropped | :passed
+    and if @stops[id].toward is some(next) { @is_ahead(next) } else { true }
 }
 
 // Counts the rides to a stop that's still ahead.
@@ -131,6 +138,14 @@ pub fn Roads.drop(edit self, id: StopId) {
   @stops[id].status = :dropped
 }
 
+// The stops that were closed along with this one stay closed, so nothing comes before it.
+pub fn Roads.reopen(edit self, id: StopId) {
+  require @can_reopen(id)
+  claim reopens_only(old @stops, @stops, id) and @is_clear(id)
+
+  @stops[id].status = :ahead
+}
+
 // Closes the unfinished stops that lead to this one.
 fn Roads.pass_stops_before(edit self, id: StopId) {
   require @is_ahead(id)
@@ -151,6 +166,15 @@ pub spec fn keeps_the_past(earlier: [Stop], now: [Stop]) -> Bool {
   earlier.size <= now.size and every id, was in earlier {
     now[id].toward == was.toward and (was.status is :ahead or now[id] == was)
   }
+}
+
+// This stop, which wasn't reached, is unfinished again. Nothing else differs, in it or any other.
+pub spec fn reopens_only(earlier: [Stop], now: [Stop], id: Int) -> Bool {
+  now.size == earlier.size
+    and 0 <= id < earlier.size
+    and earlier[id].status is :dropped | :passed
+    and now[id] == Stop { ..earlier[id], status: :ahead }
+    and every other, was in earlier { other == id or now[other] == was }
 }
 
 spec fn only_passes_others(earlier: [Stop], now: [Stop], goal: Int) -> Bool {

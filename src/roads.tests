@@ -62,6 +62,21 @@ test "marking a stop for the rides that it has had reaches it, and closes those 
   expect roads.stops[3].status == :reached and roads.stops[before].status == :passed
 }
 
+test "a closed road is reopened a stop at a time, from its far end" {
+  var roads = sample()
+  roads.drop(0)
+  expect not roads.can_reopen(each(1, 2, 3))
+  roads.reopen(0)
+  expect roads.stops.map(stop => stop.status) == [:ahead, :passed, :passed, :passed, :ahead]
+  expect roads.can_reopen(1) and not roads.can_reopen(2)
+}
+
+test "a stop that's unfinished, reached or on the way to a reached one can't be reopened" {
+  var roads = sample()
+  _ = roads.ride(1)
+  expect not roads.can_reopen(each(-1..=5))
+}
+
 test "a saved map whose run doesn't fit its stop is refused" {
   var roads = sample()
   roads.mark(2, 3)

@@ -26,7 +26,7 @@ pub Journal is StandIn {
 fn restore(take saved: Saved) -> Journal? {
   Saved { roads: map, log, sign, .. } = take saved
   if not log.all(entry => entry.fits(map)) { return none }
-  if not runs_match(map, log) { return none }
+  if not (drops_match(map, log) and runs_match(map, log)) { return none }
   if sign is some(held) and not map.is_clear(held.stop) { return none }
 
   // A sign whose words turn out to be worn out comes down, and the journal is still good.
@@ -40,9 +40,22 @@ fn Entry.fits(self, map: Roads) -> Bool {
   match @event {
     :report(:ride) if @is_early_ride() => stop.run is not none
     :report(:ride) => stop.status is :reached
-    :dropped => stop.status is :dropped
     else => true
   }
+}
+
+// Whether each stop that the log drops, and doesn't go on to reopen, is dropped on the map.
+fn drops_match(map: Roads, log: [Entry]) -> Bool {
+  claim result == drops_are_kept(map.stops, log)
+
+  var is_reopened = List.filled(map.stops.size, false)
+  for entry in reverse log {
+    if entry.event is :reopened { is_reopened[entry.stop] = true }
+    if entry.event is not :dropped or is_reopened[entry.stop] { continue }
+    if map.stops[entry.stop].status is not :dropped { return false }
+  }
+
+  true
 }
 
 // Whether each marked stop has had just the rides that the log has for it.

@@ -92,6 +92,7 @@ fn what_happened(book: Journal, entry: Entry) -> Text {
     :marked(rides) => ["you marked {place} for {rides.with_noun("ride", "rides")}"]
     :dropped if is_destination => ["you let {place} go, and the pack was lighter for it"]
     :dropped => ["you folded up the sign for {place}"]
+    :reopened => ["you unfolded the sign for {place} again"]
     :report(:ride) if is_destination => ["you climbed down and looked around: this was {place}"]
     :report(:ride) => ["{one_of(drivers, entry.stop)} {one_of(lifts, entry.stop)} {place}"]
     :report(:partway) => [

@@ -100,3 +100,16 @@ test "a marking that reaches a stop is told, and adds no ride" {
     `you marked "Scales" for 1 ride. The regular run to "Scales" gave you 1 ride. In all: 1 ride.`
   )
 }
+
+test "each reopening is told, and so is the drop before it" {
+  var book = practicing()
+  book.drop(1, day(1))
+  book.drop(0, day(2))
+  book.reopen(0, day(3))
+  book.reopen(1, day(4))
+  expect told(book, 4).contains(
+    `On Tuesday you folded up the sign for "Scales". On Wednesday you let "Play a gig" go, and the `
+      + `pack was lighter for it. On Thursday you unfolded the sign for "Play a gig" again. On `
+      + `Friday you unfolded the sign for "Scales" again. In all: nothing reported.`
+  )
+}
