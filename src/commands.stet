@@ -30,11 +30,15 @@ fn Talk.help(edit self) {
 
 fn Talk.act(edit self, action: Action, number: Int?) {
   claim action is :did or same_reports(old @book, @book)
+  claim action is :reopen or keeps_the_past(old @book.roads.stops, @book.roads.stops)
   claim keeps_the_question(old @book, @book)
     or (action is :did and rides_the_sign(old @book, @book))
 
   id = @stop_meant(number) else return @said.say("Which stop? Say map to see their numbers.")
-  if not @book.roads.is_ahead(id) { return @said.say("{@quoted(id)} is already behind you.") }
+  status = @book.roads.stops[id].status
+  if status is :reached or (status is not :ahead and action is not :reopen) {
+    return @said.say("{@quoted(id)} is already behind you.")
+  }
 
   match action {
     :nearer => @question = :words(:nearer(id))
@@ -53,6 +57,8 @@ fn Talk.act(edit self, action: Action, number: Int?) {
       @said.say("{@quoted(id)} is let go, with any stops that were still to come on the way to it.")
       @move_on()
     }
+    :reopen if status is :ahead => @said.say("{@quoted(id)} is still ahead.")
+    :reopen => @reopen(id)
   }
 }
 
@@ -81,6 +87,22 @@ fn Talk.pick(edit self, id: StopId) {
   @book.hold(id, @today)
   @show_sign()
   @settle()
+}
+
+fn Talk.reopen(edit self, id: StopId) {
+  if not @book.roads.can_reopen(id) {
+    closed = @book.roads.closed_beyond(id)
+    way = "{@quoted(id)} is on the way to {@quoted(closed)}"
+    if @book.roads.can_reopen(closed) { return @said.say("{way}. Say reopen {closed + 1} first.") }
+    return @said.say("{way}, which you've reached, so it stays closed.")
+  }
+
+  @book.reopen(id, @today)
+  @said.say("{@quoted(id)} is back on the map.")
+  @pick(id)
+
+  // Retired words can't be picked, which may leave no sign up.
+  @move_on()
 }
 
 fn Talk.remember(edit self, take book: Journal, question: Question) {

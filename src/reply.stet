@@ -22,6 +22,7 @@ pub table Action | purpose: Str {
   did            | "report that you got there"
   pick           | "put it on the sign"
   drop           | "let it go, with the stops that lead to it"
+  reopen         | "take it up again"
 }
 
 // Without a number, an action is about the stop that's being talked about.
@@ -81,6 +82,7 @@ expect kind_of(each("3", "ask", "asking someone")) == :ask
 expect command_of("Map") == :general(:map) and command_of("drop 3") == :on_stop(:drop, 3)
 expect command_of("Another road.") == :on_stop(:road, none)
 expect command_of(each("map out the plot", "drop off the form", "Read chapter 3", "3")) is none
+expect command_of(each("Reopen the shop", "Reopen gate 2")) is none
 
 test "the punctuation of a sentence changes no command" (action: Action, number: u16?) {
   line = if number is some(given) { "{action.name} {given}" } else { action.name }

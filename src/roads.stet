@@ -84,6 +84,20 @@ pub fn Roads.destination_of(self, id: StopId) -> StopId {
   at
 }
 
+// Follows the closed stops beyond this one to the first that was reached, or else to the farthest.
+pub fn Roads.closed_beyond(self, id: StopId) -> StopId {
+  require @has(id)
+
+  var at = id
+  while @stops[at].status is not :reached {
+    next = @stops[at].toward else break
+    if @is_ahead(next) { break }
+    at = next
+  }
+
+  at
+}
+
 pub fn Roads.add(edit self, take step: Step, toward: StopId?) -> StopId {
   require if toward is some(next) { @is_ahead(next) }
   claim result == (old @stops).size

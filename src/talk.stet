@@ -32,7 +32,7 @@ pub type Talk {
   said: Page = Page.new(),
 }
   // The methods that are left out here have claims of their own, or else are undo.
-  claim every method except [hear, obey, undo] {
+  claim every method except [hear, obey, undo, act, reopen] {
     keeps_the_past(old @book.roads.stops, @book.roads.stops)
   }
 
@@ -65,8 +65,9 @@ pub fn Talk.hear(edit self, typed: Str, today: Date) {
   spec said = tidy(typed)
   spec meant = reply.command_of(said)
 
-  // Only undo takes anything back.
-  claim meant == :general(:undo) or keeps_the_past(old @book.roads.stops, @book.roads.stops)
+  // Only undo and reopen touch a closed stop.
+  claim meant is some(:general(:undo) | :on_stop(:reopen, _))
+    or keeps_the_past(old @book.roads.stops, @book.roads.stops)
 
   // No line but "did", or a yes, some or no, makes a report.
   claim if reply.outcome_of(said) is none

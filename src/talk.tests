@@ -434,6 +434,111 @@ test "no, yes, no keeps the words, and yes, no, no retires them for good" {
   expect (talk.sign_words() == "Write a page") == is_kept
 }
 
+test "a reopened stop goes on the sign, dated today, in place of one that was due" {
+  var talk = first_day()
+  _ = talk.tell(["road", "Join a class", "2", "2"])
+  answer = talk.return_after(9, [each("reopen 2", "Reopen 2.")])
+  expect answer.starts_with(`"Write a page" is back on the map. Your sign for tomorrow:`)
+  expect answer.count("Your sign") == 1 and answer.ends_with("(map, story, help or quit)")
+  expect talk.sign_words() == "Write a page" and talk.book.roads.is_ahead(2)
+  expect talk.tell([each("no", "some")]).contains("until tomorrow")
+}
+
+test "reopening a stop that's unfinished or reached changes nothing, and asks again" {
+  var talk = first_day()
+  _ = talk.tell(["nearer 1", "Join a class", "2", "2", "did 3", "reword 2", "Write a line"])
+  before = talk.book
+  (line, answer) = each(
+    ("reopen", `"Write a page" is still ahead.`),
+    ("reopen 1", `"Write a novel" is still ahead.`),
+    ("reopen 3", `"Join a class" is already behind you.`),
+    ("reopen 4", "Which stop? Say map to see their numbers."),
+  )
+  expect talk.tell([line]).starts_with("{answer} How long would that take?") and talk.book == before
+}
+
+// A line (stop 3) is on the way to the page, and a pen (stop 4) is on the way to the line.
+fn long_road() -> Talk {
+  var talk = first_day()
+  _ = talk.tell(["nearer 2", "Write a line", "1", "1", "nearer 3", "Find a pen", "1", "5"])
+  talk
+}
+
+test "a stop that leads to a dropped one waits until its road has been reopened" {
+  var talk = long_road()
+  (first, words) = each((1, "Write a novel"), (2, "Write a page"), (3, "Write a line"))
+  _ = talk.tell(["drop {first}"])
+  before = talk.book
+  expect talk.tell(["reopen 4"])
+    .starts_with("\"Find a pen\" is on the way to \"{words}\". Say reopen {first} first.")
+  expect talk.book == before
+
+  for number in first..=4 {
+    expect talk.tell(["reopen {number}"]).contains("back on the map")
+  }
+
+  expect talk.book.roads == long_road().book.roads and talk.sign_words() == "Find a pen"
+}
+
+test "a stop that leads to a reached one stays closed" {
+  var talk = long_road()
+  _ = talk.tell(["did 2", each("", "drop 1")])
+  before = talk.book
+  expect talk.tell([each("reopen 3", "reopen 4")])
+    .contains(`is on the way to "Write a page", which you've reached, so it stays closed.`)
+  expect talk.book == before
+}
+
+test "a stop that an early ride closed can be reopened" {
+  var talk = long_road()
+  _ = talk.tell(["repeat 2", "3", "did 2", "reopen 3"])
+  expect talk.sign_words() == "Write a line" and not talk.book.roads.is_ahead(3)
+}
+
+// The page (stop 2) stalled twice and was dropped, so the novel is on the sign.
+fn retired_and_dropped() -> Talk {
+  var talk = first_day()
+  _ = talk.return_after(1, ["no", ""])
+  _ = talk.return_after(1, ["no", "drop 2"])
+  talk
+}
+
+test "retired words are reopened off the sign, and the stop beyond them comes down" {
+  var talk = retired_and_dropped()
+  expect talk.sign_words() == "Write a novel"
+  answer = talk.return_after(1, ["reopen 2"])
+  expect answer.starts_with(`"Write a page" is back on the map. "Write a page" has stood by the`)
+  expect answer.contains(`What's a stop on the way to "Write a page"?`) and talk.book.sign is none
+  _ = talk.tell(["reword", "Write a bad page", "1", "1"])
+  expect talk.sign_words() == "Write a bad page"
+}
+
+test "reopening retired words leaves the day's question about another road" {
+  var talk = retired_and_dropped()
+  _ = talk.tell(["nearer 1", "Join a class", "2", "2"])
+  expect talk.return_after(1, ["reopen 2"]).contains(`back up. Did you get to "Join a class"?`)
+  expect talk.book.roads.is_ahead(1)
+}
+
+test "undo takes a reopening back, with the sign and the day's question" {
+  var talk = first_day()
+  _ = talk.tell(["road", "Join a class", "2", "2"])
+  before = talk.book
+  expect talk.return_after(1, ["reopen 2", "undo"]).contains(`Did you get to "Join a class"?`)
+  expect talk.book == before
+}
+
+test "dropping and reopening, however often, leaves the rides and the pace alone" {
+  var talk = practicing()
+  learned = talk.tell(["did", "pace"])
+  before = talk.book.roads
+  for _ in 0..30 { _ = talk.tell(["drop 2", "reopen 2"]) }
+  expect talk.book.roads == before and talk.tell(["pace"]) == learned
+  story = talk.tell(["story"])
+  expect story.count("you unfolded") == 30 and story.count("you folded") == 30
+  expect story.contains("In all: 1 ride.")
+}
+
 const any_lines: [Str] = [
   "",
   "yes",
@@ -454,6 +559,10 @@ const any_lines: [Str] = [
   "pick",
   "drop",
   "drop 2",
+  "reopen",
+  "reopen 1",
+  "reopen 2",
+  "reopen 3",
   "did 1",
   "road 3",
   "pick 2",

@@ -139,6 +139,7 @@
     did N      report that you got there
     pick N     put it on the sign
     drop N     let it go, with the stops that lead to it
+    reopen N   take it up again
 
   (map, story, help or quit)
 
