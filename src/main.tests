@@ -123,6 +123,35 @@ test "a step that's marked for the rides it has had is reached" with scenarios {
   })
 }
 
+const bakery_reopened: [u8] = embed "samples/bakery_reopened.txt"
+const gig_reopened: [u8] = embed "samples/gig_reopened.txt"
+
+test "a step that another road replaced is reopened and reached" with scenarios {
+  with_tool(() => {
+    printed = [
+      visit_on(
+        4,
+        "Reopen the bakery\nBake one loaf\n2\n1\nroad 2\nCall a baker\n1\n3\nreopen\nreopen 9\n",
+      ),
+      visit_on(5, "reopen 3\nreopen 2\nno\nmap\n"),
+      visit_on(6, "yes\nreopen 2\n"),
+      run_command("--journal j --today 2027-01-07 story").stdout,
+    ]
+    expect printed.join("") == bakery_reopened.utf8_lossy()
+  })
+}
+
+test "a hope and its marked step are reopened weeks later" with scenarios {
+  with_tool(() => {
+    printed = [
+      visit_on(4, "Play a gig\nPractice scales\n1\n4\nrepeat\n10\ndid\ndrop 1\nreopen 1\nundo\n"),
+      visit_on(20, "reopen 1\nmap\nReopen 2.\nmap\n"),
+      visit_on(21, "yes\nstory\n"),
+    ]
+    expect printed.join("") == gig_reopened.utf8_lossy()
+  })
+}
+
 test "a step with no spaces is cut to fit the cardboard" with scenarios {
   with_tool(() => {
     words = "駅前の小さなパン屋さんに電話して来週の土曜日に見学できるかどうか店長に聞いてみる"
@@ -204,6 +233,15 @@ test "a stop in an old journal can be marked and ridden" with scenarios {
     write_file("j/journal.json", first_layout)
     expect visit_on(9, "repeat\n3\nyes\n").contains(`That's ride 1 of 3 to "Walk".`)
     expect visit_on(9, "map\n").contains("[>] 5. Walk (a few minutes of practicing; 1 of 3 rides)")
+  })
+}
+
+test "a stop in an old journal can be reopened" with scenarios {
+  with_tool(() => {
+    _ = run_command(monday)
+    write_file("j/journal.json", first_layout)
+    expect visit_on(9, "reopen 4\n").contains(`"Jog" is back on the map.`)
+    expect visit_on(9, "map\n").contains("[>] 4. Jog (a few minutes)\n      [ ] 5. Walk")
   })
 }
 
@@ -313,6 +351,17 @@ test "whatever fails, each report and undo that was confirmed is kept" with scen
     if visit.stdout.contains("is marked for") {
       expect run_command("{monday} map").stdout.contains(" of 2 rides)")
     }
+  })
+}
+
+test "whatever fails, a reopening that was confirmed is kept" with scenarios {
+  with_tool(() => {
+    _ = run_command(monday, input: "{first_visit}drop 2\n")
+    visit = simulate(() => run_command(monday, input: "reopen 2\n"))
+    scenarios.power_loss()
+    is_kept = run_command("{monday} map").stdout.contains("[>] 2. Write a page")
+    expect is_kept or not visit.stdout.contains("back on the map")
+    expect run_command("{monday} story").stdout.contains("unfolded") == is_kept
   })
 }
 
