@@ -217,17 +217,49 @@ fn Player.did(edit self, number: Int) {
     == (place.rides < place.takes)
 }
 
+// Tries any stop on the map, but most often one that was closed without being reached.
+fn Player.reopen(edit self) {
+  var numbers = List.filled_by(@record.places.size, at => at + 1)
+  let_go = numbers.filter(on => @record.places[on - 1].is_closed and not @record.is_reached(on))
+  if not let_go.is_empty() and @rng.below(4) > 0 { numbers = let_go }
+  number = numbers[@rng.below(numbers.size)]
+
+  closed = @record.closed_from(number)
+  is_reopened = closed == [number] and not @record.is_reached(number)
+  answer = if is_reopened {
+    "is back on the map."
+  } else if closed.is_empty() {
+    "is still ahead."
+  } else if @record.is_reached(number) {
+    "is already behind you."
+  } else if closed.first_where(on => @record.is_reached(on)) is some(reached) {
+    "is on the way to \"town {@record.word_of(reached)}\", which you've reached, so it stays closed."
+  } else {
+    farthest = closed[closed.size - 1]
+    "is on the way to \"town {@record.word_of(farthest)}\". say reopen {farthest} first."
+  }
+
+  if is_reopened { @record.reopen(number, @today) }
+  @say("reopen {number}")
+  expect @page[0] == "\"town {@record.word_of(number)}\" {answer}"
+  if is_reopened { @check_question() }
+  @read_map()
+}
+
 fn Player.read_map(edit self) {
   @say("map")
   rows = @page[1].split('[').list()
   for at, place in @record.places {
     row = rows.first_where(line => line.contains("] {at + 1}. ")) else panic("a stop is missing")
     expect row.starts_with("x]") == (place.rides == place.takes)
+    expect (row.starts_with(" ]") or row.starts_with(">]")) == not place.is_closed
     expect row.trim().ends_with("{place.rides} of {place.takes} rides)") == (place.takes > 1)
   }
 }
 
 fn Player.take_turn(edit self) {
+  if not @record.places.is_empty() and @rng.below(10) == 0 { return @reopen() }
+
   wanted = @record.wanted()
   if wanted.is_empty() or @rng.below(20) == 0 {
     word = @rng.below(word_count)
@@ -286,7 +318,7 @@ pub fn random_visits(seed: u32, turns: Int) -> List<Visit> {
 
 test "random visits keep the spec's rules" (seed: u32) {
   var player = Player(seed)
-  for _ in 0..120 { player.take_turn() }
+  for _ in 0..135 { player.take_turn() }
   player.read_story()
 }
 

@@ -4,7 +4,15 @@
 pub data Place { word: Int, toward: Int?, is_closed: Bool = false, rides: Int = 0, takes: Int = 1 }
 pub data Held { number: Int, since: Int }
 
-pub type Deed = ride | early_ride(number: Int) | stretch | wait | marking(rides: Int) | planning
+pub type Deed =
+  | ride
+  | early_ride(number: Int)
+  | stretch
+  | wait
+  | marking(rides: Int)
+  | reopening
+  | planning
+
 pub data Note { day: Int, deed: Deed, word: Int }
 
 pub data Record {
@@ -64,14 +72,33 @@ pub fn Record.add(edit self, word: Int, toward: Int?, today: Int) {
 
 pub fn Record.drop(edit self, number: Int, today: Int) {
   @note(number, :planning, today)
+  @close_those_before(number)
   @places[number - 1].is_closed = true
 }
 
-pub fn Record.ride(edit self, number: Int, today: Int) {
+fn Record.close_those_before(edit self, number: Int) {
   for other in @wanted() {
     if other != number and @road_from(other).has(number) { @places[other - 1].is_closed = true }
   }
+}
 
+pub fn Record.is_reached(self, number: Int) -> Bool {
+  @places[number - 1].rides == @places[number - 1].takes
+}
+
+// The closed stops from this one to its destination, beginning with its own.
+pub fn Record.closed_from(self, number: Int) -> List<Int> {
+  @road_from(number).filter(on => @places[on - 1].is_closed)
+}
+
+pub fn Record.reopen(edit self, number: Int, today: Int) {
+  @note(number, :reopening, today)
+  @places[number - 1].is_closed = false
+  @pick(number, today)
+}
+
+pub fn Record.ride(edit self, number: Int, today: Int) {
+  @close_those_before(number)
   @stalls.retain(((stop, _)) => stop != number)
   @places[number - 1].rides += 1
   if @places[number - 1].rides == @places[number - 1].takes {
@@ -86,7 +113,10 @@ pub fn Record.ride(edit self, number: Int, today: Int) {
 pub fn Record.mark(edit self, number: Int, rides: Int, today: Int) {
   @note(number, :marking(rides), today)
   @places[number - 1].takes = rides
-  @places[number - 1].is_closed = @places[number - 1].rides == rides
+  if @is_reached(number) {
+    @close_those_before(number)
+    @places[number - 1].is_closed = true
+  }
 }
 
 fn Record.stall(edit self, number: Int, today: Int) {

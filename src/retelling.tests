@@ -70,8 +70,8 @@ fn counted(notes: [Note]) -> Text {
   if parts.is_empty() { "nothing reported" } else { parts.join(", ") }
 }
 
-// Each marking and report has one sentence, in order, with its own day and words. But early rides
-// come after those, with a sentence for each stop. Silence has only the last.
+// Each marking, reopening and report has one sentence, in order, with its own day and words. But
+// early rides come after those, with a sentence for each stop. Silence has only the last.
 fn check_chapter(chapter: Str, notes: [Note], quiet_days: Int) {
   var sentences = chapter.split_text(". ").list()
   if quiet_days > 0 {
@@ -130,6 +130,7 @@ fn deed_in(sentence: Str) -> Deed {
     (:wait, "watched the cars go by"),
     (:wait, "you waited with"),
     (:wait, "going the other way"),
+    (:reopening, "you unfolded the sign for"),
   ]
 
   (phrases.first_where(((_, phrase)) => sentence.contains(phrase)) else return :planning).0
