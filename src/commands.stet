@@ -31,6 +31,7 @@ fn Talk.help(edit self) {
 fn Talk.act(edit self, action: Action, number: Int?) {
   claim action is :did or same_reports(old @book, @book)
   claim action is :reopen or keeps_the_past(old @book.roads.stops, @book.roads.stops)
+  claim action is not :reopen or takes_up(old @stop_meant(number), old @today, old @book, @book)
   claim keeps_the_question(old @book, @book)
     or (action is :did and rides_the_sign(old @book, @book))
 
@@ -64,6 +65,9 @@ fn Talk.act(edit self, action: Action, number: Int?) {
 
 // The writer counts stops from 1.
 fn Talk.stop_meant(self, number: Int?) -> StopId? {
+  claim if number is some(given) and 1 <= given <= @book.roads.stops.size { result == given - 1 }
+  claim if number is some(given) and result is some(id) { id + 1 == given }
+
   if number is some(given) {
     return if 1 <= given <= @book.roads.stops.size { given - 1 } else { none }
   }
@@ -90,6 +94,8 @@ fn Talk.pick(edit self, id: StopId) {
 }
 
 fn Talk.reopen(edit self, id: StopId) {
+  claim takes_up(id, old @today, old @book, @book)
+
   if not @book.roads.can_reopen(id) {
     closed = @book.roads.closed_beyond(id)
     way = "{@quoted(id)} is on the way to {@quoted(closed)}"

@@ -49,7 +49,9 @@ fn drops_match(map: Roads, log: [Entry]) -> Bool {
   claim result == drops_are_kept(map.stops, log)
 
   var is_reopened = List.filled(map.stops.size, false)
-  for entry in reverse log {
+  for at, entry in reverse log {
+    invariant every id in 0..map.stops.size { is_reopened[id] == is_reopened_from(log, at, id) }
+
     if entry.event is :reopened { is_reopened[entry.stop] = true }
     if entry.event is not :dropped or is_reopened[entry.stop] { continue }
     if map.stops[entry.stop].status is not :dropped { return false }

@@ -2,11 +2,12 @@
 part commands
 
 import time { Date }
-import ./journal { Journal, Outcome, asks_nothing_new, keeps_the_question, report_of }
+import ./journal { Entry, Journal, Outcome, Sign, asks_nothing_new, keeps_the_question, report_of }
 import ./pace { Pace }
 import ./page { Page }
 import ./reply { Action, Verb }
-import ./roads { RideCount, StopId, keeps_the_past, most_rides }
+import ./roads { RideCount, StopId, keeps_the_past, most_rides, reopens_only }
+import ./stalls { stalled_twice }
 import ./step { Distance, Kind, Step, tidy }
 import ./story
 import ./views
@@ -68,6 +69,16 @@ pub fn Talk.hear(edit self, typed: Str, today: Date) {
   // Only undo and reopen touch a closed stop.
   claim meant is some(:general(:undo) | :on_stop(:reopen, _))
     or keeps_the_past(old @book.roads.stops, @book.roads.stops)
+
+  // So a stop that's been reached stays reached.
+  claim every id, was in old @book.roads.stops {
+    meant == :general(:undo) or was.status is not :reached or @book.roads.stops[id] == was
+  }
+
+  // Reopening opens no stop but the one that's named, and makes no report.
+  claim if meant is some(:on_stop(:reopen, number)) {
+    takes_up(old @stop_meant(number), today, old @book, @book) and same_reports(old @book, @book)
+  }
 
   // No line but "did", or a yes, some or no, makes a report.
   claim if reply.outcome_of(said) is none
@@ -464,4 +475,17 @@ spec fn takes_down(answer: Outcome?, today: Date, was: Journal, now: Journal) ->
   } else {
     now.log == was.log
   }
+}
+
+// The stop is reopened if it was let go and leads to no closed stop, and is then on the sign unless
+// its words are retired. Otherwise nothing has changed.
+spec fn takes_up(named: StopId?, today: Date, was: Journal, now: Journal) -> Bool {
+  id = named else return now == was
+  stop = was.roads.stops.get(id) else return now == was
+  is_cut_off = stop.toward is some(next) and was.roads.stops[next].status is not :ahead
+  if is_cut_off or stop.status is :ahead | :reached { return now == was }
+
+  reopens_only(was.roads.stops, now.roads.stops, id)
+    and now.log == was.log + [Entry { date: today, event: :reopened, stop: id, step: stop.step }]
+    and (stalled_twice(now.log, stop.step.key()) or now.sign == Sign { stop: id, written: today })
 }
