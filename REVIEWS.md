@@ -54,3 +54,67 @@ Each of these was seen, and may be deliberate.
 - Years 0 and 9999, several time zones, CR LF, invalid UTF-8, joined emoji and right-to-left text.
 - 20,000 unfinished stops, side by side and in a chain (under a second), and a 20 MB step (6 seconds
   for two visits).
+
+## 9 January 2027, a second look, of f6f7a9f
+This looked where the review above didn't, and found two more small bugs. The code is the same, so that
+review's bug and questions still stand. Nothing that was tried lost data or caused a panic.
+
+### Bug 1: a "no" to a destination can make the next sign bigger
+NOTES.md says that a stall on a destination "still leans the next sign nearer". For a writer who was
+being offered steps of a few minutes, it leans farther. Here "Drawer" takes a few minutes, and "Shed"
+about an hour.
+
+    printf 'Tidy\nDrawer\n1\n5\nnearer 1\nShed\n2\n5\nhope\nNovel\n\npick 4\n' |
+      tmp/main --journal tmp/c --today 2027-01-04
+    printf 'no\n\npace\n' | tmp/main --journal tmp/c --today 2027-01-05
+
+- Right: DRAWER goes up, as it does after `drop` in place of the "no". The writer has had no ride.
+- Seen: SHED goes up, and the advice grows from "a few minutes" to "about an hour". Just under that
+  sign, `pace` says "Until you report on a nearer stop, I'll favor small steps."
+
+It also undoes the lean from a wait on a small step. Leave out `pick 4` on the first day, and go on:
+
+    printf 'no\n\npick 4\n' | tmp/main --journal tmp/d --today 2027-01-05
+    printf 'no\n\npace\n'   | tmp/main --journal tmp/d --today 2027-01-06
+
+- Right: after two waits and no ride, the aim is still a few minutes.
+- Seen: the first wait aims at a few minutes. The second puts up SHED, and aims at about an hour.
+
+### Bug 2: ".50" counts as "50" after a currency sign or a bracket
+NOTES.md says that other numbers make a new step, and "Save .50" is rightly not "Save 50". But
+"Save $.50" counts as "Save $50", and "Run (.5k)" as "Run (5k)".
+
+    printf 'Bike\nSave $.50\n1\n1\n'      | tmp/main --journal tmp/e --today 2027-01-04
+    printf 'no\nreword\nSave $50\n1\n1\n' | tmp/main --journal tmp/e --today 2027-01-05
+    printf 'no\n'                         | tmp/main --journal tmp/e --today 2027-01-06
+
+- Right: that's the first wait for "Save $50", so it can go back up.
+- Seen: "That's twice for "Save $50"", and the words are retired for good. Likewise, once "Save $.50"
+  is retired, "Save $50" is refused as a new step.
+
+### For the owner to decide
+Each of these was seen, and may be deliberate.
+1. **Should rides in the same words forget a wait on another stop?** Wait once on "Scales", on the way
+   to "Song one", and then report the song. Write "Scales" again, mark it for 30 rides, and ride it 20
+   days running. Its first "no" gets "That's twice", and retires the words for good, at 20 of 30 rides.
+   That follows NOTES.md's "a ride forgets that stop's earlier stall", but hardly stalls "repeatedly".
+2. **Should `undo` say what it took back?** Say `did 3`, then `repeat 2` by mistake, and `undo` at the
+   question about the number. That takes back the ride to stop 3, and says only "Taken back." The ride
+   is gone unless the writer notices. At the questions about a step's size and kind, `undo` takes back
+   just the half-written step.
+3. **Are marks for units part of a step's words?** Once `Plank 2"` is retired, `Plank 2'` is refused.
+   And `Drop 2"`, typed as a step toward getting fit, drops stop 2.
+4. **Should Greek capitals count as the same words?** They're written without accents, so "ΔΙΑΒΑΣΕ" is
+   taken once "Διάβασε" is retired. This is worth settling along with the Turkish bug above.
+5. **Should an arrow key leave letters in a step?** "Play a gg", Left, "ig" is saved as the hope
+   "Play a gg [Dig". Up and Enter is taken as the words "[A".
+
+### What was tried
+- The pace: rides and waits on steps and on destinations, against the advice, the next sign and `pace`.
+- 300 random journals, each written by up to three of five earlier versions and then by this one. Each
+  opened, and kept its log and its weekly totals. No earlier version then damaged it.
+- Every character of Unicode 14 inside a word, against the saved words and the cardboard.
+- A terminal and a live pipe: half a line, Ctrl-D, an interrupt, a hangup, a stop and resume, and two
+  idle minutes. The journal's folder removed, or swapped for a copy, during a visit.
+- A new home folder, linked folders, odd values of HOME, XDG_DATA_HOME and `--journal`, wrong options,
+  and 18 values of TZ. An unknown zone, and a `right/` one, are refused with exit 1.
