@@ -152,6 +152,19 @@ test "a hope and its marked step are reopened weeks later" with scenarios {
   })
 }
 
+const turns: [u8] = embed "samples/turns.txt"
+
+test "three steps under one hope take turns" with scenarios {
+  with_tool(() => {
+    steps = "Gig\nBook a venue\n1\n4\nnearer 1\nScales\n1\n4\nnearer 1\nChords\n1\n4\n"
+    printed = [
+      visit_on(4, "{steps}repeat 3\n30\nrepeat 4\n30\npick 4\ndid\ndid\n"),
+      visit_on(5, "repeat\n30\nyes\ndid\ndid\n"),
+    ]
+    expect printed.join("") == turns.utf8_lossy()
+  })
+}
+
 test "a step with no spaces is cut to fit the cardboard" with scenarios {
   with_tool(() => {
     words = "駅前の小さなパン屋さんに電話して来週の土曜日に見学できるかどうか店長に聞いてみる"

@@ -405,6 +405,23 @@ test "an early ride on the sign gives another step its turn" {
   expect talk.sign_words() == "Join a class"
 }
 
+// A venue (stop 2) takes one ride. Scales (3) and chords (4) take 30, and chords are on the sign.
+fn rehearsing() -> Talk {
+  var talk = Talk.begin(Journal.new(), day(0))
+  _ = talk.tell(["Gig", "Book a venue", "1", "4"])
+  _ = talk.tell(["nearer 1", "Scales", "1", "4", "repeat 3", "30"])
+  _ = talk.tell(["nearer 1", "Chords", "1", "4", "repeat 4", "30", "pick 4"])
+  talk
+}
+
+test "two marked steps don't shut out a third" {
+  var talk = rehearsing()
+  _ = talk.return_after(1, ["yes"])
+  expect talk.sign_words() == "Scales"
+  _ = talk.return_after(1, ["yes"])
+  expect talk.sign_words() == "Book a venue"
+}
+
 test "a destination doesn't get that turn, and the sign stays up with its day answered" {
   var talk = practicing()
   _ = talk.tell(["hope", "See Kyoto", ""])
