@@ -114,6 +114,15 @@ pub fn choose(book: Journal, in_place_of: StopId? = none) -> StopId? {
     }
   }
 
+  // The turn never goes to a step while another that could have it has gone longer with no report.
+  claim if in_place_of is not none and result is some(id) {
+    every other in 0..book.roads.stops.size {
+      if book.can_offer(other) and may_have_the_turn(book, other, in_place_of) {
+        not was_reported_since(book.log, id, other)
+      }
+    }
+  }
+
   learned = Pace.of(book)
   var best: StopId? = none, best_appeal = 0
   for id in 0..book.roads.stops.size {
@@ -128,4 +137,15 @@ pub fn choose(book: Journal, in_place_of: StopId? = none) -> StopId? {
 
 spec fn may_have_the_turn(book: Journal, id: StopId, in_place_of: StopId?) -> Bool {
   in_place_of is none or (in_place_of != id and book.roads.stops[id].toward is not none)
+}
+
+// This stop has a report that comes after all of the other's, if it has any.
+spec fn was_reported_since(log: [Entry], id: StopId, other: StopId) -> Bool {
+  any at in 0..log.size {
+    is_report_on(log[at], id) and every later in at..log.size { not is_report_on(log[later], other) }
+  }
+}
+
+spec fn is_report_on(entry: Entry, id: StopId) -> Bool {
+  entry.event is :report(_) and entry.stop == id
 }

@@ -21,6 +21,7 @@ pub data Record {
   banned: List<Int> = [],
   sign: Held? = none,
   gave_way: Int? = none,  // the stop whose early ride has just taken it off the sign
+  reported: List<Int> = [],  // the stop of each report, in the order that they were typed
   notes: List<Note> = [],
 }
 
@@ -58,11 +59,18 @@ pub fn Record.may_go_up(self) -> List<Int> {
   others = @may_be_suggested()
     .filter(number => { number != ridden and @places[number - 1].toward is not none })
 
-  if others.is_empty() { [ridden] } else { others }
+  // Going back through the reports, each step drops out at its last, until just one is left.
+  var waiting = others
+  for number in reverse @reported {
+    if waiting.size > 1 { waiting.retain(other => other != number) }
+  }
+
+  if waiting.is_empty() { [ridden] } else { waiting }
 }
 
 fn Record.note(edit self, number: Int, deed: Deed, today: Int) {
   @notes.push(Note { day: today, deed, word: @word_of(number) })
+  if deed is :ride | :early_ride(_) | :stretch | :wait { @reported.push(number) }
 }
 
 pub fn Record.add(edit self, word: Int, toward: Int?, today: Int) {
