@@ -24,6 +24,7 @@
 11. A stop that I reached stays reached, unless I `undo` in that visit.
 12. Reopening opens no stop but the one that I named.
 13. Reopening never adds or removes a ride, a stretch on foot or a wait.
+14. The turn never goes to a step while another that could have it has gone longer without a report.
 
 ## Other rules
 - A step that "stalls repeatedly" is one that has stalled twice, with no ride to it in between.
@@ -71,9 +72,12 @@
 - Marking a stop for the rides that it has had reaches it, with no new ride. Any other marking leaves
   the sign and the day's question as rewording in the same words does.
 - Each yes or `did` is one ride, even several in a day, and counts toward the pace.
-- A ride that leaves the sign's stop unfinished is the day's answer, even by `did`. The next sign is
-  chosen from the other stops that aren't destinations. If none can be offered, this one stays up,
+- A ride that leaves the sign's stop unfinished is the day's answer, even by `did`. The turn then
+  goes to one of the other stops that aren't destinations. If none can be offered, this one stays up,
   dated today.
+- The turn goes to the step whose last report is oldest, by the order of the reports and not their
+  dates. One with no report comes first, and the pace chooses among several of those. Rewording or
+  reopening a stop doesn't change its place.
 - Rewording keeps a stop's number of rides and those it has had. A new stop from `road` takes one.
 - While a stop is marked for more than 1, its sign says which ride is next, and the map counts its
   rides, even once it's closed.
@@ -92,7 +96,7 @@
   (rule 3). A sign on the stop that it leads to comes down (rule 2), and any other stays as it is.
 - Reopening forgets no stall, and doesn't alter the pace.
 - Each reopening is told in the story, and the earlier drop is still told on its own day.
-- The next sign is chosen from the last 30 reports, by how often each size and kind got a ride. It
+- The pace chooses a sign from the last 30 reports, by how often each size and kind got a ride. It
   leans a size farther after a ride, unless that size keeps stalling, and nearer after a stall. A tie
   goes to the newest stop.
 - Reports on a destination aren't among those 30, since the writer never gives it a size. A stall on

@@ -102,7 +102,8 @@ fn Pace.appeal(self, candidate: Step) -> Int {
 }
 
 // Returns the stop that suits the writer best. A tie goes to the one that was written last. A stop
-// with more rides to come gives its turn only to another, and never to a destination.
+// with more rides to come gives its turn to whichever other has gone longest without a report, and
+// never to a destination.
 pub fn choose(book: Journal, in_place_of: StopId? = none) -> StopId? {
   claim if result is some(id) {
     book.can_offer(id) and may_have_the_turn(book, id, in_place_of)
@@ -124,15 +125,41 @@ pub fn choose(book: Journal, in_place_of: StopId? = none) -> StopId? {
   }
 
   learned = Pace.of(book)
-  var best: StopId? = none, best_appeal = 0
+  last_report = last_reports(book)
+  var best: StopId? = none, best_rank = (0, 0)
   for id in 0..book.roads.stops.size {
+    invariant if in_place_of is not none and best is some(leader) {
+      best_rank.0 == -last_report[leader] and every other in 0..id {
+        if book.can_offer(other) and may_have_the_turn(book, other, in_place_of) {
+          last_report[leader] <= last_report[other]
+        }
+      }
+    }
+
     if not book.can_offer(id) { continue }
     if in_place_of is some(ridden) and (id == ridden or book.roads.is_destination(id)) { continue }
-    appeal = learned.appeal(book.step(id))
-    if best is none or appeal >= best_appeal { (best, best_appeal) = (id, appeal) }
+    priority = if in_place_of is none { 0 } else { -last_report[id] }
+    rank = (priority, learned.appeal(book.step(id)))
+    if best is none or rank >= best_rank { (best, best_rank) = (id, rank) }
   }
 
   best
+}
+
+// Returns the position in the log of each stop's last report, or -1 if it has had none.
+fn last_reports(book: Journal) -> List<Int> {
+  claim result.size == book.roads.stops.size
+  claim every id, last in result {
+    (last == -1 or (0 <= last < book.log.size and is_report_on(book.log[last], id)))
+      and every later in last + 1..book.log.size { not is_report_on(book.log[later], id) }
+  }
+
+  var positions = List.filled(book.roads.stops.size, -1)
+  for at, entry in book.log {
+    if entry.is_report() { positions[entry.stop] = at }
+  }
+
+  positions
 }
 
 spec fn may_have_the_turn(book: Journal, id: StopId, in_place_of: StopId?) -> Bool {
@@ -142,7 +169,8 @@ spec fn may_have_the_turn(book: Journal, id: StopId, in_place_of: StopId?) -> Bo
 // This stop has a report that comes after all of the other's, if it has any.
 spec fn was_reported_since(log: [Entry], id: StopId, other: StopId) -> Bool {
   any at in 0..log.size {
-    is_report_on(log[at], id) and every later in at..log.size { not is_report_on(log[later], other) }
+    is_report_on(log[at], id)
+      and every later in at..log.size { not is_report_on(log[later], other) }
   }
 }
 

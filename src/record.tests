@@ -20,7 +20,7 @@ pub data Record {
   stalls: List<(Int, Int)> = [],  // a stop with no ride since, and its word at the time
   banned: List<Int> = [],
   sign: Held? = none,
-  gave_way: Int? = none,  // the stop whose early ride has just taken it off the sign
+  gave_way: Int? = none,     // the stop whose early ride has just taken it off the sign
   reported: List<Int> = [],  // the stop of each report, in the order that they were typed
   notes: List<Note> = [],
 }

@@ -422,6 +422,38 @@ test "two marked steps don't shut out a third" {
   expect talk.sign_words() == "Book a venue"
 }
 
+test "any report sends a step to the back, in the order given, even with the clock set back" {
+  var talk = rehearsing()
+  _ = talk.tell(["repeat 2", "30", "pick 3"])
+  _ = talk.return_after(9, ["yes", "pick 2"])
+  _ = talk.return_after(-5, [each("yes", "some", "no"), "", "pick 4", "did"])
+  expect talk.sign_words() == "Scales"
+}
+
+test "rewording or reopening a step doesn't change its place in the turns" {
+  var talk = rehearsing()
+  _ = talk.tell(["repeat 2", "30", "did 2", "did 3"])
+  (number, words) = each((2, "Book a venue"), (3, "Scales"))
+  touch: List<Text> =
+    each(["reword {number}", words, "1", "4"], ["drop {number}", "reopen {number}"])
+  _ = talk.tell(touch.map(line => line[..]) + ["pick 4", "did"])
+  expect talk.sign_words() == "Book a venue"
+}
+
+test "the pace chooses among the steps with no report, and they come before any other" {
+  var talk = rehearsing()
+  _ = talk.tell(["nearer 1", "Record a demo", "4", "1", "did 3", "did 4"])
+  expect talk.sign_words() == "Book a venue"
+  _ = talk.tell(["repeat", "2", "did"])
+  expect talk.sign_words() == "Record a demo"
+}
+
+test "a sign that follows a finished stop is chosen by the pace alone" {
+  var talk = rehearsing()
+  _ = talk.tell(["did 3", "repeat 4", "1", "did 4"])
+  expect talk.sign_words() == "Scales"
+}
+
 test "a destination doesn't get that turn, and the sign stays up with its day answered" {
   var talk = practicing()
   _ = talk.tell(["hope", "See Kyoto", ""])
