@@ -165,6 +165,22 @@ test "three steps under one hope take turns" with scenarios {
   })
 }
 
+const questions_withdrawn: [u8] = embed "samples/questions_withdrawn.txt"
+
+test "undo withdraws the writer's own question, and then takes back a change" with scenarios {
+  with_tool(() => {
+    steps = "Gig\nScales\n1\n4\nnearer 1\nChords\n1\n4\n"
+    printed = [
+      visit_on(4, "{steps}did 3\nrepeat 2\nundo\nmap\nundo\nmap\n"),
+      visit_on(
+        5,
+        "no\nundo\ndid 3\nrepeat 2\n30\nundo\nundo\nreword 2\nArpeggios\nundo\nundo\nmap\n",
+      ),
+    ]
+    expect printed.join("") == questions_withdrawn.utf8_lossy()
+  })
+}
+
 test "a step with no spaces is cut to fit the cardboard" with scenarios {
   with_tool(() => {
     words = "駅前の小さなパン屋さんに電話して来週の土曜日に見学できるかどうか店長に聞いてみる"

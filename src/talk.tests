@@ -272,6 +272,15 @@ test "undo in the middle of a step takes back only that step" {
   expect talk.book.log.count(entry => entry.is_report()) == 1
 }
 
+test "undo at a command that was typed by mistake keeps the ride before it" {
+  var talk = first_day()
+  _ = talk.tell(["nearer 1", "Join a class", "2", "2", "did 3"])
+  before = talk.book
+  slip = each("hope", "nearer 2", "road 1", "road 2", "reword 2", "repeat 2")
+  expect talk.tell([slip, "undo"]) == "Scratch that. (map, story, help or quit)"
+  expect talk.book == before
+}
+
 test "after a stall, the writer can take another road" {
   var talk = first_day()
   expect talk.return_after(1, ["no"]).contains("say road for another road")
