@@ -17,8 +17,9 @@ type Player {
   talk: Talk,
   rng: random.Rng,
   record: Record = Record {},
-  checked: Record = Record {},  // the record as it was at the last page
-  earlier: List<Record> = [],   // what undo should go back to
+  checked: Record = Record {},         // the record as it was at the last page
+  is_own_question: Bool = false,       // the question on the page came from the writer's command
+  earlier: List<(Record, Bool)> = [],  // what undo should go back to, with is_own_question
   today: Int = 0,
   passed_on: Int? = none,  // the day when Enter was pressed at the day's question, in this visit
   stays_overnight: Bool = true,
@@ -39,13 +40,24 @@ fn Player.sees(self, text: Str) -> Bool { @page.any(paragraph => paragraph.conta
 // writer's change, and not a sign that the journal goes on to choose.
 fn Player.say(edit self, line: Str) {
   if line != "undo" and @record != @checked {
-    @earlier = copy (@earlier + [@checked]).last_items(20)
+    @earlier = copy (@earlier + [(@checked, @is_own_question)]).last_items(20)
+    @is_own_question = false
   }
 
   if line == "" and @sees("did you get") { @passed_on = @today }
   @visit.typed.add("{line}\n")
   @talk.hear(line, day(@today))
   @read_page()
+}
+
+// Types a command that the traveler answers with a question.
+fn Player.bring_up(edit self, command: Str) {
+  @say(command)
+  if not @sees("a destination is reached once") { @is_own_question = true }
+}
+
+fn Player.is_between_commands(self) -> Bool {
+  @sees("did you get") or @sees("(map, story, help or quit)")
 }
 
 // Checks all that has just been printed, and the sign that's up afterward.
@@ -65,6 +77,7 @@ fn Player.read_page(edit self) {
     expect @sees("did you get to \"town {@record.word_of(due)}\"?")
   }
 
+  if @is_between_commands() { @is_own_question = false }
   @checked = @record
 }
 
@@ -126,7 +139,7 @@ fn Player.come_back(edit self) {
   @talk = Talk.begin(book, day(@today))
   @visit = Visit { day: @today }
   @earlier.clear()
-  @passed_on = none
+  (@passed_on, @is_own_question) = (none, false)
   @read_page()
   expect @sees("|") == (@record.sign is not none)
   expect @sees("did you get") == (@record.due(@today) is not none)
@@ -134,17 +147,35 @@ fn Player.come_back(edit self) {
 
 // Answers for the sign, whether or not it's time to. Any other question is left first.
 fn Player.answer(edit self) {
-  if not (@sees("did you get") or @sees("(map, story, help or quit)")) { @say("") }
+  if not @is_between_commands() { @say("") }
   answer = ["yes", "some", "no", "no", ""][@rng.below(5)]
   @record.answer(answer, @today)
   @say(answer)
 }
 
 fn Player.undo(edit self) {
+  if @is_own_question { return @withdraw() }
+
   before = @earlier.pop()
-  if before is some(was) { @record = was }
+  if before is some(was) { (@record, @is_own_question) = was }
   @say("undo")
   expect @sees("taken back") == (before is not none)
+}
+
+// At the writer's own question, undo does just what Enter would, after a word to say so.
+fn Player.withdraw(edit self) {
+  var with_enter = copy self
+  with_enter.say("")
+  @say("undo")
+  expect @page[0] == "scratch that." and @page[1..] == with_enter.page
+  expect @talk.book == with_enter.talk.book
+}
+
+// Brings up a question, and leaves it open or takes it back.
+fn Player.slip(edit self, number: Int) {
+  commands = ["nearer", "road", "reword", "repeat"].map(name => "{name} {number}") + ["hope"]
+  @bring_up(commands[@rng.below(commands.size)])
+  if @rng.below(2) == 0 { @undo() }
 }
 
 fn Player.read_story(edit self) {
@@ -156,7 +187,7 @@ fn Player.write(edit self, command: Str, number: Int) {
   keeps_words = command == "reword" and @rng.below(2) == 0
   word = if keeps_words { @record.word_of(number) } else { @rng.below(word_count) }
   toward = @record.places[number - 1].toward
-  @say("{command} {number}")
+  @bring_up("{command} {number}")
   words = if @rng.below(2) == 0 { "town {word}" } else { "Town  {word}" }
   if @record.banned.has(word) {
     @say(words)
@@ -192,7 +223,7 @@ fn Player.write(edit self, command: Str, number: Int) {
 // Tries a number that's near the stop's rides so far, and sometimes too low.
 fn Player.repeat(edit self, number: Int) {
   place = @record.places[number - 1]
-  @say("repeat {number}")
+  @bring_up("repeat {number}")
   expect @sees("a destination is reached once") == (place.toward is none)
   if place.toward is none { return }
 
@@ -263,7 +294,7 @@ fn Player.take_turn(edit self) {
   wanted = @record.wanted()
   if wanted.is_empty() or @rng.below(20) == 0 {
     word = @rng.below(word_count)
-    @say("hope")
+    @bring_up("hope")
     @record.add(word, none, @today)
     return @say("town {word}")
   }
@@ -275,7 +306,7 @@ fn Player.take_turn(edit self) {
     wanted[@rng.below(wanted.size)]
   }
 
-  match @rng.below(27) {
+  match @rng.below(28) {
     0..=3 => @write("nearer", number)
     4 => @write("road", number)
     5 => @write("reword", number)
@@ -298,6 +329,7 @@ fn Player.take_turn(edit self) {
     14 => @read_story()
     16..=18 => @repeat(number)
     19 => @read_map()
+    20 => @slip(number)
     else => {
       @leave()
       @come_back()
@@ -318,18 +350,19 @@ pub fn random_visits(seed: u32, turns: Int) -> List<Visit> {
 
 test "random visits keep the spec's rules" (seed: u32) {
   var player = Player(seed)
-  for _ in 0..135 { player.take_turn() }
+  for _ in 0..140 { player.take_turn() }
   player.read_story()
 }
 
 test "undo goes back 20 changes, and no more" {
   var player = Player(1)
   for word in 0..25 {
-    player.say("hope")
+    player.bring_up("hope")
     player.record.add(word, none, 0)
     player.say("town {word}")
   }
 
-  for _ in 0..25 { player.undo() }
+  // Each change that's taken back brings back its question, and the next undo withdraws that.
+  for _ in 0..50 { player.undo() }
   expect player.talk.book.roads.stops.size == 5
 }
