@@ -104,6 +104,11 @@
 - A line that's only a command, or only yes or no, is never taken as the words of a step.
 - `undo` goes back up to 20 changes, within one visit. A sign that the journal chose isn't a change of
   its own.
+- At the first question after the writer's own `hope`, `nearer`, `road`, `reword` or `repeat`, `undo`
+  only withdraws the question, and goes on as Enter does. That's so even if an earlier `undo` brought
+  it back. A command that's refused brings up no question.
+- At a step's size or kind, `undo` goes back to the question about its words. At any other question,
+  such as the one that follows a "no", it takes back the last change.
 - One conversation can be open on a journal at a time. A second exits with 1, as does a journal that
   can't be read or saved. A wrong option exits with 2.
 - If something else changes the file during a conversation, the next change isn't saved, and exits

@@ -10,7 +10,7 @@ fn Talk.obey(edit self, verb: Verb) {
   claim verb is :undo or asks_nothing_new(old @book, @book, old @today)
 
   match verb {
-    :hope => @question = :words(:hope)
+    :hope => @question = :words(:hope(:writer))
     :sign => @show_sign()
     :map => views.map(@book, edit @said)
     :story => story.tell(@book, @today, edit @said)
@@ -42,10 +42,10 @@ fn Talk.act(edit self, action: Action, number: Int?) {
   }
 
   match action {
-    :nearer => @question = :words(:nearer(id))
+    :nearer => @question = :words(:nearer(id, :writer))
 
     // Another road to a destination is just another stop on the way to it.
-    :road if @book.roads.is_destination(id) => @question = :words(:nearer(id))
+    :road if @book.roads.is_destination(id) => @question = :words(:nearer(id, :writer))
     :road => @question = :words(:detour(id))
     :reword => @question = :words(:reword(id))
     :repeat if @book.roads.is_destination(id) =>
@@ -73,8 +73,8 @@ fn Talk.stop_meant(self, number: Int?) -> StopId? {
   }
 
   match @question.restarted() {
-    :words(:nearer(id) | :detour(id) | :reword(id)) | :rides(id) => id
-    :words(:hope) => none
+    :words(:nearer(id, _) | :detour(id) | :reword(id)) | :rides(id) => id
+    :words(:hope(_)) => none
     else => @book.sign?.stop
   }
 }
@@ -122,6 +122,11 @@ fn Talk.undo(edit self) {
     return @said.say("Scratch that.")
   }
 
+  if @question.is_the_writers_own() {
+    @said.say("Scratch that.")
+    return @settle()
+  }
+
   (book, question) = @earlier.pop_back() else return @said.say("There's nothing to take back.")
   (@book, @question) = (book, question)
   @said.say("Taken back.")
@@ -131,4 +136,13 @@ fn Talk.undo(edit self) {
 // Goes back to the first of the questions about a step.
 fn Question.restarted(self) -> Question {
   if self is :distance(purpose, _) | :kind(purpose, _, _) { :words(purpose) } else { self }
+}
+
+// Whether this is the first question after one of the writer's commands.
+fn Question.is_the_writers_own(self) -> Bool {
+  match self {
+    :words(:hope(opener) | :nearer(_, opener)) => opener is :writer
+    :words(:detour(_) | :reword(_)) | :rides(_) => true
+    :nothing | :moved | :distance(_, _) | :kind(_, _, _) => false
+  }
 }

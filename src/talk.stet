@@ -12,8 +12,11 @@ import ./step { Distance, Kind, Step, tidy }
 import ./story
 import ./views
 
-// Why the writer is being asked to write a step.
-type Purpose = hope | nearer(StopId) | detour(StopId) | reword(StopId)
+// Who brought a question up: the writer, by a command, or the traveler.
+type Opener = writer | traveler
+
+// Why the writer is being asked to write a step. The traveler never brings up the last two.
+type Purpose = hope(Opener) | nearer(StopId, Opener) | detour(StopId) | reword(StopId)
 
 type Question =
   | nothing
@@ -78,6 +81,11 @@ pub fn Talk.hear(edit self, typed: Str, today: Date) {
   // Reopening opens no stop but the one that's named, and makes no report.
   claim if meant is some(:on_stop(:reopen, number)) {
     takes_up(old @stop_meant(number), today, old @book, @book) and same_reports(old @book, @book)
+  }
+
+  // At the writer's own question, undo takes nothing off the map or out of the log.
+  claim if meant == :general(:undo) and (old @question).is_the_writers_own() {
+    @book.log == old @book.log and only_fills_the_sign(old @book, @book)
   }
 
   // No line but "did", or a yes, some or no, makes a report.
@@ -172,8 +180,8 @@ fn Talk.ask(edit self) {
           + "Enter if you'd rather not say."
       )
     }
-    :words(:hope) => @said.say("Where do you hope to get to? It can be as far off as you like.")
-    :words(:nearer(id)) => {
+    :words(:hope(_)) => @said.say("Where do you hope to get to? It can be as far off as you like.")
+    :words(:nearer(id, _)) => {
       @said.say("What's a stop on the way to {@quoted(id)}? {@advice()}")
       @said.say(
         if @book.roads.is_destination(id) {
@@ -284,7 +292,7 @@ fn Talk.report(edit self, id: StopId, outcome: Outcome) {
             + "that needs changing, and not you."
         }
       )
-      @question = :words(:nearer(id))
+      @question = :words(:nearer(id, :traveler))
     }
   }
 }
@@ -325,7 +333,7 @@ fn Talk.aim_farther(edit self, reached: StopId) {
   next = @book.roads.stops[reached].toward else return @move_on()
   is_too_far = @book.step(next).distance.is_beyond(Pace.of(@book).aim())
   if @book.roads.is_clear(next) and (is_too_far or not @book.can_offer(next)) {
-    @question = :words(:nearer(next))
+    @question = :words(:nearer(next, :traveler))
   } else {
     @move_on()
   }
@@ -336,7 +344,7 @@ fn Talk.answer_words(edit self, purpose: Purpose, line: Str) {
   if reply.is_pass(line) or reply.outcome_of(line) is some(:stall) { return @settle() }
   if reply.outcome_of(line) is not none { return @said.say("Put it in a few words for the sign.") }
 
-  if purpose is :hope {
+  if purpose is :hope(_) {
     return @write(purpose, Step { words: line, distance: :longer })
   }
 
@@ -353,12 +361,12 @@ fn Talk.answer_words(edit self, purpose: Purpose, line: Str) {
 
 fn Talk.write(edit self, purpose: Purpose, written: Step) {
   match purpose {
-    :hope => {
+    :hope(_) => {
       id = @book.add_hope(written, @today)
       @said.say("That's on the map, and it's a long way. Drivers stop more for a nearer town.")
-      @question = :words(:nearer(id))
+      @question = :words(:nearer(id, :traveler))
     }
-    :nearer(toward) => {
+    :nearer(toward, _) => {
       id = @book.add_nearer(toward, written, @today)
       @said.say("That's on the map as stop {id + 1}.")
       @move_on()
@@ -407,12 +415,12 @@ fn Talk.move_on(edit self) {
   @settle()
   if @book.sign is not none { return }
   worn = @book.roads.last_clear() else {
-    @question = :words(:hope)
+    @question = :words(:hope(:traveler))
     return
   }
 
   @said.say("{@quoted(worn)} is still ahead, but it won't go back on the sign in those words.")
-  @question = :words(:nearer(worn))
+  @question = :words(:nearer(worn, :traveler))
 }
 
 // Drops the question, apart from the day's report, and puts up a sign if there's none.

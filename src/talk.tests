@@ -281,6 +281,33 @@ test "undo at a command that was typed by mistake keeps the ride before it" {
   expect talk.book == before
 }
 
+test "the same question is withdrawn if the writer brought it up, and not if the traveler did" {
+  var talk = first_day()
+  (change, command) = each(("no", "nearer"), ("yes", "nearer"), ("drop 1", "hope"))
+  _ = talk.return_after(1, [change])
+  question = talk.tell([command])
+  expect talk.tell(["undo"]).starts_with("Scratch that.") and talk.book.log.size == 3
+
+  var unasked = first_day()
+  expect unasked.return_after(1, [change]).ends_with(question)
+  expect unasked.tell(["undo"]).starts_with("Taken back.") and unasked.book == first_day().book
+}
+
+test "a question that undo brings back still belongs to whoever brought it up" {
+  var talk = first_day()
+  (opening, answer) = each(("map", "Taken back."), ("nearer", "Scratch that."))
+  _ = talk.return_after(1, ["no", opening, "Write a line"])
+  if each(false, true) { _ = talk.tell(["1", "1"]) }
+  expect talk.tell(["undo"]).contains("What's a stop")
+  expect talk.tell(["undo"]).starts_with(answer)
+}
+
+test "a command that's refused brings up no question for undo to withdraw" {
+  var talk = first_day()
+  _ = talk.tell(["nearer 1", "Join a class", "2", "2", "did 3"])
+  expect talk.tell([each("repeat 1", "reword 3", "nearer 9"), "undo"]).starts_with("Taken back.")
+}
+
 test "after a stall, the writer can take another road" {
   var talk = first_day()
   expect talk.return_after(1, ["no"]).contains("say road for another road")
