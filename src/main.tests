@@ -181,6 +181,22 @@ test "undo withdraws the writer's own question, and then takes back a change" wi
   })
 }
 
+const novel_too_far: [u8] = embed "samples/novel_too_far.txt"
+
+test "a no to a destination keeps the advice, the pace and the next sign small" with scenarios {
+  with_tool(() => {
+    steps = "Tidy\nDrawer\n1\n5\nnearer 1\nShed\n2\n5\nhope\nNovel\n\n"
+    _ = visit_on(4, "{steps}pick 4\n")
+    with_no_reports = visit_on(5, "no\n\npace\n")
+
+    write_file("j/journal.json", "\{}")
+    _ = visit_on(4, steps)
+    _ = visit_on(5, "no\n\npick 4\n")
+    after_a_wait = visit_on(6, "no\n\npace\n")
+    expect with_no_reports + after_a_wait == novel_too_far.utf8_lossy()
+  })
+}
+
 test "a step with no spaces is cut to fit the cardboard" with scenarios {
   with_tool(() => {
     words = "駅前の小さなパン屋さんに電話して来週の土曜日に見学できるかどうか店長に聞いてみる"

@@ -69,6 +69,14 @@ test "a stall on the destination itself aims back at the writer's stride" {
   expect chosen_distance(book) == :hour
 }
 
+test "a stall on the destination doesn't ask more of someone who has had no ride" {
+  var book = hopeful()
+  book.live(each(0, 1), :minutes, :make, :stall)
+  book.hold(0, day(1))
+  book.report(0, :stall, day(2))
+  expect chosen_distance(book) == :minutes
+}
+
 test "a size that keeps stalling is left alone, until those stalls are long past" {
   var book = hopeful()
   book.live(2, :day, :make, :stall)
