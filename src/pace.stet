@@ -177,3 +177,10 @@ spec fn was_reported_since(log: [Entry], id: StopId, other: StopId) -> Bool {
 spec fn is_report_on(entry: Entry, id: StopId) -> Bool {
   entry.event is :report(_) and entry.stop == id
 }
+
+// A "no" to a destination never makes the journal aim farther.
+pub proof fn no_to_a_destination_aims_no_farther(was: Journal, now: Journal, answer: Entry) {
+  require now.roads == was.roads, now.log == was.log + [answer]
+  require answer.event is :report(:stall), now.roads.is_destination(answer.stop)
+  claim not Pace.of(now).aim().is_beyond(Pace.of(was).aim())
+}

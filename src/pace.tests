@@ -20,6 +20,12 @@ fn Journal.live(
   }
 }
 
+fn Journal.answer_for_a_hope(edit self, outcome: Outcome) {
+  id = @add_hope(a_step("Hope {@log.size}", :longer), day(0))
+  @hold(id, day(0))
+  @report(id, outcome, day(1))
+}
+
 fn hopeful() -> Journal {
   var book = Journal.new()
   _ = book.add_hope(a_step("Open a bakery", :longer), day(0))
@@ -131,15 +137,30 @@ test "sizes and kinds are learned only from steps that the writer described" (
   var steps_alone = hopeful(), with_hopes = hopeful()
   for (distance, kind, outcome, on_a_hope) in reports {
     // The writer is never asked for a destination's size.
-    if on_a_hope is some(answer) {
-      id = with_hopes.add_hope(a_step("Hope {with_hopes.log.size}", :longer), day(0))
-      with_hopes.hold(id, day(0))
-      with_hopes.report(id, answer, day(1))
-    }
-
+    if on_a_hope is some(answer) { with_hopes.answer_for_a_hope(answer) }
     steps_alone.live(1, distance, kind, outcome)
     with_hopes.live(1, distance, kind, outcome)
   }
 
   expect pace_page(with_hopes) == pace_page(steps_alone)
+}
+
+test "after any reports, a no to a destination aims at the nearer of the stride and the steps' aim" (
+  reports: List<(Distance, Outcome, Outcome?)>,
+) {
+  var steps_alone = hopeful(), with_hopes = hopeful()
+  for (distance, outcome, on_a_hope) in reports {
+    steps_alone.live(1, distance, :make, outcome)
+    with_hopes.live(1, distance, :make, outcome)
+    if on_a_hope is some(answer) { with_hopes.answer_for_a_hope(answer) }
+  }
+
+  before = Pace.of(with_hopes).aim()
+  with_hopes.answer_for_a_hope(:stall)
+  after = Pace.of(with_hopes).aim()
+  expect not after.is_beyond(before)
+
+  by_steps = Pace.of(steps_alone)
+  expect Int(after)
+    == min(Int(by_steps.aim()), min(Int(by_steps.stride() else Distance.hour), Int(Distance.day)))
 }
