@@ -25,6 +25,7 @@
 12. Reopening opens no stop but the one that I named.
 13. Reopening never adds or removes a ride, a stretch on foot or a wait.
 14. The turn never goes to a step while another that could have it has gone longer without a report.
+15. A "no" to a destination never makes the journal aim farther.
 
 ## Other rules
 - A step that "stalls repeatedly" is one that has stalled twice, with no ride to it in between.
@@ -99,8 +100,10 @@
 - The pace chooses a sign from the last 30 reports, by how often each size and kind got a ride. It
   leans a size farther after a ride, unless that size keeps stalling, and nearer after a stall. A tie
   goes to the newest stop.
-- Reports on a destination aren't among those 30, since the writer never gives it a size. A stall on
-  one still leans the next sign nearer.
+- Reports on a destination aren't among those 30, since the writer never gives it a size.
+- While the last report is a "no" to a destination, the aim is whichever is nearer: the one that the
+  reports on steps alone give, or the writer's stride (an hour if there's none, and at most a day).
+  The advice, `pace` and the next sign all go by it.
 - A line that's only a command, or only yes or no, is never taken as the words of a step.
 - `undo` goes back up to 20 changes, within one visit. A sign that the journal chose isn't a change of
   its own.

@@ -197,6 +197,7 @@ pub fn Journal.report(edit self, id: StopId, outcome: Outcome, today: Date) {
   spec is_early = outcome is :ride and rides_left_after_one(old self, id) is not none
   claim @log == old @log + [report_of(old self, id, outcome, today)]
   claim (@roads.stops[id].status is :reached) == (outcome is :ride and not is_early)
+  claim outcome is :ride or @roads == old @roads
 
   // A ride that leaves the sign's stop unfinished is the day's answer.
   claim if is_early and (old @sign)?.stop == id {

@@ -73,9 +73,16 @@ pub fn Pace.best_kind(self) -> Kind? {
     .max_by(kind => @kind_chance(kind))
 }
 
-// The distance to try next: nearer after a stall, and farther after a ride.
+// The distance to try next. A stall on a destination can only bring it nearer.
 pub fn Pace.aim(self) -> Distance {
-  if @was_hope_too_far { return @aim_after_stall(:longer) }
+  by_steps = @aim_by_steps()
+  if not @was_hope_too_far { return by_steps }
+  by_hope = @aim_after_stall(:longer)
+  if by_hope.is_beyond(by_steps) { by_steps } else { by_hope }
+}
+
+// Leans nearer after a stall, and farther after a ride.
+fn Pace.aim_by_steps(self) -> Distance {
   last = @recent.last() else return :minutes
   tried = last.step.distance
   match last.event {
