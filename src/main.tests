@@ -290,6 +290,19 @@ test "a stop in an old journal can be reopened" with scenarios {
   })
 }
 
+// An earlier version wrote this. "Kitabı oku" and "Διάβασε" each stalled twice.
+const capitals_retired: [u8] = embed "samples/capitals_retired.json"
+const capitals_refused: [u8] = embed "samples/capitals_refused.txt"
+
+test "an old journal's retired words are refused in Turkish and Greek capitals" with scenarios {
+  with_tool(() => {
+    _ = run_command(monday)
+    write_file("j/journal.json", capitals_retired)
+    typed = "reword 2\nKITABI OKU\nKİTABI OKU\nΔΙΑΒΑΣΕ\nKitabı bitir\n1\n2\nmap\n"
+    expect visit_on(9, typed) == capitals_refused.utf8_lossy()
+  })
+}
+
 test "a journal that's restored while a window is open isn't written over" with scenarios {
   with_tool(() => {
     _ = run_command(monday, input: first_visit)

@@ -338,6 +338,20 @@ test "punctuation that isn't English doesn't bring back a step that stalled twic
   expect talk.return_after(1, ["no", "reword", "¡Llama a Ana!"]).contains("Try different ones")
 }
 
+test "Turkish or Greek capitals keep the day's question, and don't bring retired words back" {
+  (words, retyped) = each(
+    ("Kitabı oku", "KITABI OKU"),
+    ("Kitabı oku", "KİTABI OKU"),
+    ("İpek ara", "ipek ara"),
+    ("Διάβασε", "ΔΙΑΒΑΣΕ"),
+  )
+  var talk = Talk.begin(Journal.new(), day(0))
+  _ = talk.tell(["Gig", words, "1", "2"])
+  expect talk.return_after(1, ["reword", retyped, "1", "2"]).contains("Did you get to")
+  _ = talk.tell(["no", ""])
+  expect talk.return_after(1, ["no", "reword", words]).contains("Try different ones")
+}
+
 test "dropping a destination moves the sign to one that's still wanted" {
   var talk = first_day()
   _ = talk.tell(["hope", "See Kyoto", "Price a ticket", "1", "5", "drop 1"])
