@@ -34,3 +34,46 @@ test "no mark of punctuation in any script makes a new step, unless it stands fo
     }
   }
 }
+
+fn chars_with(property: Str) -> List<Char> {
+  bounds = unicode.property_ranges(property) else panic("Unicode has no such property")
+  var chars = List<Char>()
+  for range in bounds.chunks(2) {
+    for code in range[0]..=range[1] { chars.push(Char.of(u32(code)) else panic("a surrogate")) }
+  }
+
+  chars
+}
+
+// The cardboard is in capitals, so words that look the same on it have to be the same step.
+test "no letter of any script makes a new step in another case, with or without an accent" {
+  for letter in chars_with("Lu") + chars_with("Ll") + chars_with("Lt") {
+    for words in ["{letter}", "a{letter}a", "{letter}\u{301}", "{letter}\u{323}"] {
+      for retyped in [unicode.upper(words), unicode.lower(words), unicode.nfd(words)] {
+        expect (retyped, key_of(retyped)) == (retyped, key_of(words))
+      }
+    }
+  }
+}
+
+test "the four i's are one letter, whatever accent they bear" {
+  accent = each("", "\u{301}", "\u{323}", "\u{328}")
+  expect key_of("K{each("ı", "I", "İ", "I\u{307}")}{accent}t") == key_of("Ki{accent}t")
+  expect accent == "" or key_of("Ki{accent}t") != key_of("Kit")
+}
+
+test "a mark counts on any letter but a Greek one" {
+  marks = ["\u{300}", "\u{301}", "\u{303}", "\u{308}\u{301}", "\u{313}\u{342}", "\u{314}"]
+  for letter in chars_with("Lu") + chars_with("Ll") {
+    for mark in marks {
+      is_same = key_of("{letter}{mark}") == key_of("{letter}")
+      is_greek = unicode.script(unicode.fold_char(letter)) is :greek
+      expect (letter, mark, is_same) == (letter, mark, is_greek)
+    }
+  }
+}
+
+test "a Greek letter is the same without its accents, and is no other letter" {
+  expect key_of(each("ΑΕΗΙΟΥΩ ΙΥ", "άέήίόύώ ΐΰ", "ἄἕῆἶὸὗῶ ϊϋ")) == key_of("αεηιουω ιυ")
+  expect key_of("Πες ναι") != key_of("Πες να") and key_of("ή año") != key_of("ή ano")
+}
