@@ -1,6 +1,9 @@
 # Notes
 
 ## Open questions about the spec
+- Is the iota below a letter in old Greek, as in "ᾠδή", one of the marks to ignore? The cardboard
+  spells it out as Ι, so ignoring it would let a retired cardboard go back up (rule 3). It counts as
+  the letter ι for now, so "ᾠδή" is "ΩΙΔΗ", and isn't "ΩΔΗ".
 - Should a stop be reopenable while the stop that it leads to is closed? The ticket for `reopen` puts
   it on the sign and opens no other stop, but then the sign would lead nowhere that's still wanted
   (rule 1). So it's refused for now, even if the closed stop is only partway to a wanted destination.
@@ -9,7 +12,8 @@
 ## Rules that must always hold
 1. The step on my sign leads toward a destination that I still want.
 2. The step on my sign has no unfinished step before it.
-3. Words that got two waits on a stop, with no ride to it in between, never go on my sign again.
+3. Words that got two waits on a stop, with no ride to it in between, never go on my sign again, in
+   any capitals.
 4. My road story counts exactly the steps that I reported. It tells every ride exactly once, in its own
    week.
 5. A day when I said nothing is never counted or described as a failure.
@@ -32,6 +36,8 @@
 - A step has changed only when its words have. A new size, a finished nearer stop, or other capitals
   and punctuation don't make it a new step. Other numbers do, so "Run 1.5k" isn't "Run 15k". But
   "1,000" is "1000", and "1-5" is "1, 5". Symbols, and the marks `#`, `%`, `&` and `@`, count as words.
+- In telling whether words are the same, i, ı, I and İ are one letter, and accents and other marks on
+  Greek letters are ignored. Other accents count. Commands and answers are read in the same way.
 - Part of the way is counted apart from rides, and is never a stall.
 - A report can't be corrected once its visit has ended, even if its date is wrong.
 - Days follow the local calendar, and weeks begin on Monday.

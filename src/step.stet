@@ -37,7 +37,7 @@ pub fn Step.key(self) -> Text { key_of(@words) }
 // Leaves out case, spacing and the punctuation of a sentence, but keeps each number as it is.
 pub fn key_of(words: Str) -> Text {
   visible = unicode.split_where(unicode.name_key(words), unicode.is_default_ignorable).join("")
-  chars = visible.char_list()
+  chars = merge_letters(visible).char_list()
   var key = "", gap = "", follows_digit = false
   for at, c in chars {
     if is_filler(c) {
@@ -56,6 +56,30 @@ pub fn key_of(words: Str) -> Text {
 
   key
 }
+
+// Case folding leaves these apart: the Turkish i's, and Greek letters, whose capitals are written
+// without marks. It has to come first, since it turns an iota below a letter into the ι that the
+// cardboard shows.
+fn merge_letters(folded: Str) -> Text {
+  if folded.is_ascii() { return folded }
+
+  var merged = "", base = ' '
+  for c in unicode.nfd(folded).chars {
+    if not is_mark(c) {
+      base = if c == 'ı' { 'i' } else { c }
+      merged.push_char(base)
+    } else if not (is_greek_letter(base) or (base == 'i' and c == dot_above)) {
+      merged.push_char(c)
+    }
+  }
+
+  unicode.nfc(merged)
+}
+
+const dot_above = '\u{307}'
+
+fn is_mark(c: Char) -> Bool { unicode.category(c).label.starts_with("M") }
+fn is_greek_letter(c: Char) -> Bool { unicode.is_letter(c) and unicode.script(c) is :greek }
 
 // What's kept of a gap between digits, so that 1.5 and 1-5 don't become 15, while 1,000 is 1000.
 fn digit_joint(gap: Str, rest: [Char]) -> Text {

@@ -77,3 +77,7 @@ test "a Greek letter is the same without its accents, and is no other letter" {
   expect key_of(each("ΑΕΗΙΟΥΩ ΙΥ", "άέήίόύώ ΐΰ", "ἄἕῆἶὸὗῶ ϊϋ")) == key_of("αεηιουω ιυ")
   expect key_of("Πες ναι") != key_of("Πες να") and key_of("ή año") != key_of("ή ano")
 }
+
+test "an iota below a letter is the letter that its capitals spell out" {
+  expect key_of("ᾠδή") == key_of("ΩΙΔΗ")
+}
