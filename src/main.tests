@@ -303,6 +303,18 @@ test "an old journal's retired words are refused in Turkish and Greek capitals" 
   })
 }
 
+// An earlier version wrote this. "Save $.50" stalled once, and is on the sign as "Save $50".
+const amount_reworded: [u8] = embed "samples/amount_reworded.json"
+const amount_waits_once: [u8] = embed "samples/amount_waits_once.txt"
+
+test "an old journal's wait on $.50 doesn't count against $50" with scenarios {
+  with_tool(() => {
+    _ = run_command(monday)
+    write_file("j/journal.json", amount_reworded)
+    expect visit_on(6, "no\n\nmap\n") == amount_waits_once.utf8_lossy()
+  })
+}
+
 test "a journal that's restored while a window is open isn't written over" with scenarios {
   with_tool(() => {
     _ = run_command(monday, input: first_visit)

@@ -106,6 +106,14 @@ test "one stall each on 15k and 1.5k retires neither" {
   expect talk.book.worn_out.is_empty()
 }
 
+test "a wait on half of an amount doesn't count against the whole one" {
+  (half, whole) = each(("Save $.50", "Save $50"), ("Run (.5k)", "Run (5k)"))
+  var talk = Talk.begin(Journal.new(), day(0))
+  _ = talk.tell(["Bike", half, "1", "5"])
+  _ = talk.return_after(1, ["no", "reword", whole, "1", "5"])
+  expect not talk.return_after(1, ["no"]).contains("That's twice") and talk.book.can_offer(1)
+}
+
 test "a sign can't stall on the day it's written" {
   var talk = first_day()
   expect talk.tell(["no"]).contains("until tomorrow") and talk.book == first_day().book
