@@ -81,3 +81,23 @@ test "a Greek letter is the same without its accents, and is no other letter" {
 test "an iota below a letter is the letter that its capitals spell out" {
   expect key_of("ᾠδή") == key_of("ΩΙΔΗ")
 }
+
+test "a point before a digit is part of the number, unless it follows a letter or a point" {
+  for c in ["L", "N", "P", "S", "Zs"].flat_map(category => chars_with(category)) {
+    is_visible_letter = unicode.is_letter(c) and not unicode.is_default_ignorable(c)
+    is_point_ignored = key_of("Go {c}.5") == key_of("Go {c} 5")
+    expect (c, is_point_ignored) == (c, is_visible_letter or c == '.')
+  }
+}
+
+test "a letter that ends in a mark is still a letter before a point" {
+  word = each("cafe\u{301}", "q\u{303}", "पन्ना", "σελί", "İ", "ch\u{200b}")
+  expect key_of("{word}.5") == key_of("{word} 5") and key_of("{word} .5") != key_of("{word} 5")
+}
+
+test "other punctuation doesn't change a number that begins with a point" (whole: u8, part: u8) {
+  start = each("", "Run", "Save $", "Add {whole}")
+  gap = each("(", " \"", ", ", "-", "... ")
+  expect key_of("{start}{gap}.{part}") == key_of("{start} .{part}")
+  expect key_of("Add {whole}{gap}.{part}") != key_of("Add {whole}.{part}")
+}
