@@ -38,6 +38,8 @@
   "1,000" is "1000", and "1-5" is "1, 5". Symbols, and the marks `#`, `%`, `&` and `@`, count as words.
 - In telling whether words are the same, i, ı, I and İ are one letter, and accents and other marks on
   Greek letters are ignored. Other accents count. Commands and answers are read in the same way.
+- A point just before a digit is part of the number, unless it directly follows a letter or another
+  point. A letter's accents and vowel signs count as part of it.
 - Part of the way is counted apart from rides, and is never a stall.
 - A report can't be corrected once its visit has ended, even if its date is wrong.
 - Days follow the local calendar, and weeks begin on Monday.

@@ -315,6 +315,25 @@ test "an old journal's wait on $.50 doesn't count against $50" with scenarios {
   })
 }
 
+test "an old journal's retired words and its sign follow today's spellings" with scenarios {
+  with_tool(() => {
+    _ = visit_on(4, "Gig\nFirst\n1\n1\n")
+    _ = visit_on(5, "no\nreword\nSecond\n1\n1\n")
+    _ = visit_on(6, "no\n\n")
+    saved = read_file("j/journal.json") else panic("the visits saved a journal")
+
+    // Each spelling has stalled once. An earlier version took only the amounts to be the same.
+    (first, second, listed, is_retired) = each(
+      ("Kitabı oku", "KITABI OKU", "[]", true),
+      ("Διάβασε", "ΔΙΑΒΑΣΕ", "[]", true),
+      ("Save $.50", "Save $50", `["save$50"]`, false),
+    )
+    respelled = saved.replace("First", first).replace("Second", second)
+    write_file("j/journal.json", respelled.replace(`"worn_out":[]`, "\"worn_out\":{listed}"))
+    expect visit_on(7, "pick 2\n").contains("|") == not is_retired
+  })
+}
+
 test "a journal that's restored while a window is open isn't written over" with scenarios {
   with_tool(() => {
     _ = run_command(monday, input: first_visit)

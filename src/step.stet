@@ -46,8 +46,13 @@ pub fn key_of(words: Str) -> Text {
     }
 
     if unicode.is_digit(c) and not gap.is_empty() {
-      is_point = gap.ends_with(" .") or (gap == "." and key.is_empty())
-      if is_point { key.add(" .") } else if follows_digit { key.add(digit_joint(gap, chars[at..])) }
+      // The point in "1.5" is a joint, which keeps it apart from "1 .5".
+      is_leading_point = ends_in_decimal_point(chars[..at]) and not (follows_digit and gap == ".")
+      if is_leading_point {
+        key.add(" .")
+      } else if follows_digit {
+        key.add(digit_joint(gap, chars[at..]))
+      }
     }
 
     key.push_char(c)
@@ -80,6 +85,13 @@ const dot_above = '\u{307}'
 
 fn is_mark(c: Char) -> Bool { unicode.category(c).label.starts_with("M") }
 fn is_greek_letter(c: Char) -> Bool { unicode.is_letter(c) and unicode.script(c) is :greek }
+
+// A point that follows a letter or another point, as in "ch.5" or "and...5", is only punctuation.
+fn ends_in_decimal_point(text: [Char]) -> Bool {
+  if text.last() != '.' { return false }
+  before = text[..text.size - 1].last_where(c => not is_mark(c)) else return true
+  not (unicode.is_letter(before) or before == '.')
+}
 
 // What's kept of a gap between digits, so that 1.5 and 1-5 don't become 15, while 1,000 is 1000.
 fn digit_joint(gap: Str, rest: [Char]) -> Text {
