@@ -4,10 +4,6 @@
 - Is the iota below a letter in old Greek, as in "ᾠδή", one of the marks to ignore? The cardboard
   spells it out as Ι, so ignoring it would let a retired cardboard go back up (rule 3). It counts as
   the letter ι for now, so "ᾠδή" is "ΩΙΔΗ", and isn't "ΩΔΗ".
-- Should a stop be reopenable while the stop that it leads to is closed? The ticket for `reopen` puts
-  it on the sign and opens no other stop, but then the sign would lead nowhere that's still wanted
-  (rule 1). So it's refused for now, even if the closed stop is only partway to a wanted destination.
-  A stop on the way to one that's been reached can therefore never be reopened.
 
 ## Rules that must always hold
 1. The step on my sign leads toward a destination that I still want.
@@ -36,10 +32,8 @@
 - A step has changed only when its words have. A new size, a finished nearer stop, or other capitals
   and punctuation don't make it a new step. Other numbers do, so "Run 1.5k" isn't "Run 15k". But
   "1,000" is "1000", and "1-5" is "1, 5". Symbols, and the marks `#`, `%`, `&` and `@`, count as words.
-- In telling whether words are the same, i, ı, I and İ are one letter, and accents and other marks on
-  Greek letters are ignored. Other accents count. Commands and answers are read in the same way.
-- A point just before a digit is part of the number, unless it directly follows a letter or another
-  point. A letter's accents and vowel signs count as part of it.
+- Commands and answers are compared as a step's words are, so "QUİT" is `quit`.
+- A point after a letter's accent or vowel sign counts as directly following that letter.
 - Part of the way is counted apart from rides, and is never a stall.
 - A report can't be corrected once its visit has ended, even if its date is wrong.
 - Days follow the local calendar, and weeks begin on Monday.
