@@ -42,6 +42,8 @@ test "rewording leaves the log's old words alone" {
   expect journal.log[1].step.words == "Write a page"
 }
 
+expect json.try_decode<Journal>(`{}`) == Journal.new()
+
 test "a saved journal whose sign skips ahead is refused" {
   saved = json.encode(sample())
   expect json.try_decode<Journal>(saved) == sample()

@@ -8,9 +8,34 @@ import ./helpers { day }
 import ./model
 
 const first_visit = "Write a novel\nWrite a page\n2\n1\n"
-const monday = "--journal j --today 2027-01-04"
+const journal_file = "j/journal.json"
 
 fn with_tool(scene: fn()) { scenarios.run(main, autostart: false, scene) }
+
+// The options for a visit on that day of January 2027. The 4th is a Monday.
+fn options_on(date: Int) -> Text { "--journal j --today 2027-01-{date.zero_pad(2)}" }
+
+// Returns what a visit prints on that day.
+fn visit_on(date: Int, typed: Str = "") -> Text {
+  result = run_command(options_on(date), input: typed)
+  expect result.exit_code == 0
+  result.stdout
+}
+
+// Returns what `map`, `pace` or `story` prints as an argument on that day.
+fn view_on(date: Int, view: Str) -> Text { run_command("{options_on(date)} {view}").stdout }
+
+fn saved_journal() -> Text {
+  read_file(journal_file) else panic("no journal has been saved")
+}
+
+// Puts a file where the journal belongs, as an earlier version, a backup or a sync would.
+fn plant_journal(contents: [u8]) { write_file(journal_file, contents) }
+
+fn remove_journal() {
+  scenarios.main_host().edit_disk(disk => _ = disk.files.swap_remove(journal_file))
+  expect read_file(journal_file) is none
+}
 
 fn type_and_wait(process: HostProcess, typed: Str, answer: Str) {
   process.type_text(typed)
@@ -37,17 +62,17 @@ test "a wrong option exits with 2" with scenarios {
   with_tool(() => {
     wrong = each("--journal j --today 2027-02-30", "--journal j --far", "--journal j atlas")
     expect run_command(wrong, input: first_visit).exit_code == 2
-    expect read_file("j/journal.json") is none
+    expect read_file(journal_file) is none
   })
 }
 
 test "a page that's named as an argument changes nothing" with scenarios {
   with_tool(() => {
-    _ = run_command(monday, input: first_visit)
-    saved = read_file("j/journal.json")
+    _ = visit_on(4, first_visit)
+    saved = saved_journal()
     (view, text) = each(("map", "[>] 2. Write"), ("pace", "your pace yet"), ("story", "Week 1"))
     expect run_command("--journal j --today 2027-02-01 {view}", input: "no\n").stdout.contains(text)
-    expect read_file("j/journal.json") == saved
+    expect read_file(journal_file) == saved
   })
 }
 
@@ -66,20 +91,13 @@ test "a sign that goes up as input ends is dated by the local clock" with scenar
   })
 }
 
-// Returns what a visit prints on that day of January.
-fn visit_on(date: Int, typed: Str) -> Text {
-  result = run_command("--journal j --today 2027-01-{date.zero_pad(2)}", input: typed)
-  expect result.exit_code == 0
-  result.stdout
-}
-
 test "days when the sign was touched are told with their answers" with scenarios {
   with_tool(() => {
     _ = visit_on(4, "Write a novel\nwrite one page\n2\n1\npick\nno\n")
     expect visit_on(5, "pick 2\nsome\n").count("Your sign from 4 January 2027") == 2
     expect visit_on(6, "reword\nWrite one page!\n2\n1\nno\n\n").contains("No ride, then.")
     expect visit_on(7, "reword\nWrite half a page\n1\n1\nno\n").contains("until tomorrow")
-    expect run_command("--journal j --today 2027-01-08 story").stdout.lines() == [
+    expect view_on(8, "story").lines() == [
       `  THE ROAD SO FAR`,
       "",
       `  Week 1, from 4 January 2027: 1 stretch on foot, 1 wait`,
@@ -110,7 +128,7 @@ test "one step is marked, ridden, waited on, reworded and reached" with scenario
       visit_on(7, "repeat\n\nno\n\n"),
       visit_on(8, "no\nreword\nPlay one scale\n1\n4\nnearer 1\nCall a venue\n1\n3\n"),
       visit_on(11, "yes\ndid 2\nmap\n"),
-      run_command("--journal j --today 2027-01-12 story").stdout,
+      view_on(12, "story"),
     ]
     expect printed.join("") == scales_for_a_week.utf8_lossy()
   })
@@ -135,7 +153,7 @@ test "a step that another road replaced is reopened and reached" with scenarios 
       ),
       visit_on(5, "reopen 3\nreopen 2\nno\nmap\n"),
       visit_on(6, "yes\nreopen 2\n"),
-      run_command("--journal j --today 2027-01-07 story").stdout,
+      view_on(7, "story"),
     ]
     expect printed.join("") == bakery_reopened.utf8_lossy()
   })
@@ -189,7 +207,7 @@ test "a no to a destination keeps the advice, the pace and the next sign small" 
     _ = visit_on(4, "{steps}pick 4\n")
     with_no_reports = visit_on(5, "no\n\npace\n")
 
-    write_file("j/journal.json", "\{}")
+    remove_journal()
     _ = visit_on(4, steps)
     _ = visit_on(5, "no\n\npick 4\n")
     after_a_wait = visit_on(6, "no\n\npace\n")
@@ -229,17 +247,17 @@ test "a long address is cut on the cardboard, and left whole outside it" with sc
 
 test "a step is saved by the time it's confirmed" with scenarios {
   with_tool(() => {
-    process = start_command(monday)
+    process = start_command(options_on(4))
     type_and_wait(process, first_visit, "as stop 2")
     process.signal(:kill)
     _ = process.wait_for_exit(5s)
-    expect run_command(monday).stdout.contains("WRITE A PAGE")
+    expect visit_on(4).contains("WRITE A PAGE")
   })
 }
 
 test "a change that can't be saved isn't confirmed" with scenarios {
   with_tool(() => {
-    process = start_command(monday)
+    process = start_command(options_on(4))
     type_and_wait(process, "", "Where do you hope")
     set_disk_fault(:full)
     process.type_text("Write a novel\n")
@@ -250,11 +268,10 @@ test "a change that can't be saved isn't confirmed" with scenarios {
 test "a damaged journal is left alone" with scenarios {
   with_tool(() => {
     damaged = each("", `{"roads":`, `{"sign":{"stop":7,"written":"2027-01-04"}}`)
-    _ = run_command(monday)
-    write_file("j/journal.json", damaged)
-    result = run_command(monday, input: first_visit)
+    plant_journal(damaged)
+    result = run_command(options_on(4), input: first_visit)
     expect result.exit_code == 1 and result.stderr.contains("can't be read as a journal")
-    expect read_file("j/journal.json") == damaged
+    expect read_file(journal_file) == damaged
   })
 }
 
@@ -263,9 +280,8 @@ const first_layout: [u8] = embed "samples/first_layout.json"
 
 test "an old journal keeps its retired words, even if their list is lost" with scenarios {
   with_tool(() => {
-    _ = run_command(monday)
-    write_file("j/journal.json", first_layout.replace(`["run5k"]`, each(`["run5k"]`, "[]")))
-    visit = run_command("--journal j --today 2027-01-09", input: "yes\npick 2\nstory\n").stdout
+    plant_journal(first_layout.replace(`["run5k"]`, each(`["run5k"]`, "[]")))
+    visit = visit_on(9, "yes\npick 2\nstory\n")
     expect visit.contains("|   WALK   |")
       and visit.contains("In all: 2 rides, 1 stretch on foot, 2")
     expect visit.contains("has stood by the road twice") and not visit.contains("RUN 5K")
@@ -274,8 +290,7 @@ test "an old journal keeps its retired words, even if their list is lost" with s
 
 test "a stop in an old journal can be marked and ridden" with scenarios {
   with_tool(() => {
-    _ = run_command(monday)
-    write_file("j/journal.json", first_layout)
+    plant_journal(first_layout)
     expect visit_on(9, "repeat\n3\nyes\n").contains(`That's ride 1 of 3 to "Walk".`)
     expect visit_on(9, "map\n").contains("[>] 5. Walk (a few minutes of practicing; 1 of 3 rides)")
   })
@@ -283,8 +298,7 @@ test "a stop in an old journal can be marked and ridden" with scenarios {
 
 test "a stop in an old journal can be reopened" with scenarios {
   with_tool(() => {
-    _ = run_command(monday)
-    write_file("j/journal.json", first_layout)
+    plant_journal(first_layout)
     expect visit_on(9, "reopen 4\n").contains(`"Jog" is back on the map.`)
     expect visit_on(9, "map\n").contains("[>] 4. Jog (a few minutes)\n      [ ] 5. Walk")
   })
@@ -296,8 +310,7 @@ const capitals_refused: [u8] = embed "samples/capitals_refused.txt"
 
 test "an old journal's retired words are refused in Turkish and Greek capitals" with scenarios {
   with_tool(() => {
-    _ = run_command(monday)
-    write_file("j/journal.json", capitals_retired)
+    plant_journal(capitals_retired)
     typed = "reword 2\nKITABI OKU\nKİTABI OKU\nΔΙΑΒΑΣΕ\nKitabı bitir\n1\n2\nmap\n"
     expect visit_on(9, typed) == capitals_refused.utf8_lossy()
   })
@@ -309,8 +322,7 @@ const amount_waits_once: [u8] = embed "samples/amount_waits_once.txt"
 
 test "an old journal's wait on $.50 doesn't count against $50" with scenarios {
   with_tool(() => {
-    _ = run_command(monday)
-    write_file("j/journal.json", amount_reworded)
+    plant_journal(amount_reworded)
     expect visit_on(6, "no\n\nmap\n") == amount_waits_once.utf8_lossy()
   })
 }
@@ -320,7 +332,7 @@ test "an old journal's retired words and its sign follow today's spellings" with
     _ = visit_on(4, "Gig\nFirst\n1\n1\n")
     _ = visit_on(5, "no\nreword\nSecond\n1\n1\n")
     _ = visit_on(6, "no\n\n")
-    saved = read_file("j/journal.json") else panic("the visits saved a journal")
+    saved = saved_journal()
 
     // Each spelling has stalled once. An earlier version took only the amounts to be the same.
     (first, second, listed, is_retired) = each(
@@ -329,21 +341,21 @@ test "an old journal's retired words and its sign follow today's spellings" with
       ("Save $.50", "Save $50", `["save$50"]`, false),
     )
     respelled = saved.replace("First", first).replace("Second", second)
-    write_file("j/journal.json", respelled.replace(`"worn_out":[]`, "\"worn_out\":{listed}"))
+    plant_journal(respelled.replace(`"worn_out":[]`, "\"worn_out\":{listed}"))
     expect visit_on(7, "pick 2\n").contains("|") == not is_retired
   })
 }
 
 test "a journal that's restored while a window is open isn't written over" with scenarios {
   with_tool(() => {
-    _ = run_command(monday, input: first_visit)
-    process = start_command("--journal j --today 2027-01-05")
+    _ = visit_on(4, first_visit)
+    process = start_command(options_on(5))
     type_and_wait(process, "", "Did you get to")
-    write_file("j/journal.json", first_layout)
+    plant_journal(first_layout)
     process.type_text("some\n")
     process.close_input()
     expect process.wait_for_exit(5s) == 1
-    expect run_command("{monday} map").stdout.contains("Run 5k")
+    expect view_on(4, "map").contains("Run 5k")
   })
 }
 
@@ -355,36 +367,35 @@ test "no change writes over a file that the conversation hasn't seen" with scena
     replacement = each(synced, copy synced.first_bytes(40))
 
     // The file is replaced either before or after the conversation's first save.
-    _ = run_command(monday, input: first_visit)
-    process = start_command("--journal j --today 2027-01-05")
+    _ = visit_on(4, first_visit)
+    process = start_command(options_on(5))
     (typed, answer) = each(("", "Did you get to"), ("some\n", "Part of the way"))
     type_and_wait(process, typed, answer)
-    write_file("j/journal.json", replacement)
+    plant_journal(replacement)
     printed = process.stdout()
     process.type_text(each("did\n", "drop 1\n"))
     process.close_input()
 
     expect process.wait_for_exit(5s) == 1 and process.stdout() == printed
-    expect read_file("j/journal.json") == replacement
+    expect read_file(journal_file) == replacement
   })
 }
 
 test "a journal that's lost while a window is open is saved again" with scenarios {
   with_tool(() => {
-    _ = run_command(monday, input: first_visit)
-    process = start_command("--journal j --today 2027-01-05")
+    _ = visit_on(4, first_visit)
+    process = start_command(options_on(5))
     type_and_wait(process, "", "Did you get to")
-    scenarios.main_host().edit_disk(disk => _ = disk.files.swap_remove("j/journal.json"))
-    expect read_file("j/journal.json") is none
+    remove_journal()
     type_and_wait(process, "yes\n", "is behind you")
-    expect run_command("{monday} map").stdout.contains("[x] 2. Write a page")
+    expect view_on(4, "map").contains("[x] 2. Write a page")
   })
 }
 
 test "a second window is turned away while the first is open" with scenarios {
   with_tool(() => {
-    type_and_wait(start_command(monday), "", "Where do you hope")
-    expect run_command(monday, input: first_visit)
+    type_and_wait(start_command(options_on(4)), "", "Where do you hope")
+    expect run_command(options_on(4), input: first_visit)
       == CommandResult { exit_code: 1, stderr: "hitch: the journal is open in another window\n" }
   })
 }
@@ -392,8 +403,8 @@ test "a second window is turned away while the first is open" with scenarios {
 test "two visits at once act as if one came after the other" with scenarios {
   with_tool(
     () => check_concurrent(
-      monday,
-      monday,
+      options_on(4),
+      options_on(4),
       busy: ["another window"],
       first_input: first_visit,
       second_input: "Run a marathon\n",
@@ -403,15 +414,12 @@ test "two visits at once act as if one came after the other" with scenarios {
 
 test "whatever fails, the journal can be read and has what was confirmed" with scenarios {
   with_tool(() => {
-    first = simulate(() => run_command(monday, input: first_visit))
+    first = simulate(() => run_command(options_on(4), input: first_visit))
     scenarios.power_loss()
-    second = run_command(monday)
-    expect second.exit_code == 0
-    if first.stdout.contains("on the map") {
-      expect not second.stdout.contains("Where do you hope")
-    }
+    second = visit_on(4)
+    if first.stdout.contains("on the map") { expect not second.contains("Where do you hope") }
 
-    if first.stdout.contains("as stop 2") { expect second.stdout.contains("WRITE A PAGE") }
+    if first.stdout.contains("as stop 2") { expect second.contains("WRITE A PAGE") }
   })
 }
 
@@ -426,39 +434,37 @@ test "whatever fails, each report and undo that was confirmed is kept" with scen
   ]
 
   with_tool(() => {
-    _ = run_command(monday, input: first_visit)
+    _ = visit_on(4, first_visit)
     typed = exchanges.map(((line, _, _)) => "{line}\n").join("")
-    visit = simulate(() => run_command("--journal j --today 2027-01-05", input: typed))
+    visit = simulate(() => run_command(options_on(5), input: typed))
     scenarios.power_loss()
-    story = run_command("{monday} story").stdout
+    story = view_on(4, "story")
 
     // The line after the last one that was confirmed may have been saved too.
     totals = ["nothing reported"] + exchanges.map(((_, _, total)) => total)
     confirmed =
       (exchanges.find_last_where(((_, said, _)) => visit.stdout.contains(said)) else -1) + 1
     expect totals[confirmed..].first_items(2).any(total => story.contains("In all: {total}."))
-    if visit.stdout.contains("is marked for") {
-      expect run_command("{monday} map").stdout.contains(" of 2 rides)")
-    }
+    if visit.stdout.contains("is marked for") { expect view_on(4, "map").contains(" of 2 rides)") }
   })
 }
 
 test "whatever fails, a reopening that was confirmed is kept" with scenarios {
   with_tool(() => {
-    _ = run_command(monday, input: "{first_visit}drop 2\n")
-    visit = simulate(() => run_command(monday, input: "reopen 2\n"))
+    _ = visit_on(4, "{first_visit}drop 2\n")
+    visit = simulate(() => run_command(options_on(4), input: "reopen 2\n"))
     scenarios.power_loss()
-    is_kept = run_command("{monday} map").stdout.contains("[>] 2. Write a page")
+    is_kept = view_on(4, "map").contains("[>] 2. Write a page")
     expect is_kept or not visit.stdout.contains("back on the map")
-    expect run_command("{monday} story").stdout.contains("unfolded") == is_kept
+    expect view_on(4, "story").contains("unfolded") == is_kept
   })
 }
 
 test "the story can be read while a conversation is open" with scenarios {
   with_tool(() => {
-    _ = run_command(monday, input: first_visit)
-    type_and_wait(start_command("--journal j --today 2027-01-05"), "yes\n", "is behind you")
-    expect run_command("{monday} story").stdout.contains("In all: 1 ride.")
+    _ = visit_on(4, first_visit)
+    type_and_wait(start_command(options_on(5)), "yes\n", "is behind you")
+    expect view_on(4, "story").contains("In all: 1 ride.")
   })
 }
 
