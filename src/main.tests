@@ -170,6 +170,40 @@ test "a hope and its marked step are reopened weeks later" with scenarios {
   })
 }
 
+const road_reopened: [u8] = embed "samples/road_reopened.txt"
+
+test "a road is reopened from its far end, but not before a stop that's reached" with scenarios {
+  with_tool(() => {
+    steps = "Gig\nSong\n1\n4\nnearer 2\nScales\n1\n4\n"
+    expect visit_on(4, "{steps}drop 1\nreopen 3\nreopen 1\nreopen 2\ndid 2\nreopen 3\nmap\n")
+      == road_reopened.utf8_lossy()
+  })
+}
+
+const page_retired: [u8] = embed "samples/page_retired.txt"
+
+test "a step is written after some slips, retired, and reopened off the sign" with scenarios {
+  with_tool(() => {
+    empty_pages = "map\npace\nstory\nsign\n"
+    slips = "Write a novel\nyes\nWrite a poem\nskip\nnearer\nWrite a page\n9\nhour\n9\n\n"
+    printed = [
+      visit_on(4, "{empty_pages}{slips}nearer 2\nFind a pen\n"),
+      visit_on(5, "maybe\nundo\npick 1\n\nno\n\n"),
+      visit_on(6, "no\npick\ndrop 2\nreopen 2\n\nmap\n"),
+    ]
+    expect printed.join("") == page_retired.utf8_lossy()
+  })
+}
+
+const iota_reworded: [u8] = embed "samples/iota_reworded.txt"
+
+test "a sign that's reworded with its iota below a letter is still asked about" with scenarios {
+  with_tool(() => {
+    printed = [visit_on(4, "Greek\nΩΙΔΗ\n3\n2\n"), visit_on(5, "reword\nᾠδή\n3\n2\nno\n\n")]
+    expect printed.join("") == iota_reworded.utf8_lossy()
+  })
+}
+
 const turns: [u8] = embed "samples/turns.txt"
 
 test "three steps under one hope take turns" with scenarios {
@@ -271,7 +305,7 @@ test "a damaged journal is left alone" with scenarios {
     plant_journal(damaged)
     result = run_command(options_on(4), input: first_visit)
     expect result.exit_code == 1 and result.stderr.contains("can't be read as a journal")
-    expect read_file(journal_file) == damaged
+    expect result.stdout == "" and read_file(journal_file) == damaged
   })
 }
 
