@@ -1,25 +1,20 @@
 #!/bin/sh
 # Visits a journal of 60 years, with a new step, a wait and a ride on 28 days of every month.
 set -eu
+. "$(dirname "$0")/plant_journal.sh"
 
-mkdir -m 700 trip
-awk 'function step(n) { return "{\"words\":\"Step " n "\",\"distance\":\"hour\"}" }
-function entry(date, event, n) {
-  printf ",{\"date\":\"%s\",\"event\":%s,\"stop\":%d,\"step\":%s}", date, event, n, step(n)
-}
-BEGIN {
+plant_journal trip '
   days = 60 * 12 * 28
-  printf "{\"roads\":{\"stops\":[{\"step\":%s}", step(0)
-  for (n = 1; n <= days; n++) printf ",{\"step\":%s,\"toward\":0,\"status\":\"reached\"}", step(n)
-  printf "]},\"log\":[{\"date\":\"2000-01-01\",\"event\":\"hope\",\"stop\":0,\"step\":%s}", step(0)
+  stop(0)
+  for (n = 1; n <= days; n++) stop(n, "\"toward\":0,\"status\":\"reached\"")
+  entry("2000-01-01", "\"hope\"", 0)
   for (n = 0; n < days; n++) {
     date = sprintf("%d-%02d-%02d", 2000 + int(n / 336), int(n / 28) % 12 + 1, n % 28 + 1)
     entry(date, "\"nearer\"", n + 1)
     entry(date, "{\"report\":\"stall\"}", n + 1)
     entry(date, "{\"report\":\"ride\"}", n + 1)
   }
-  print "]}"
-}' > trip/journal.json
+'
 
 printf 'nearer 1\nOne more\n1\n1\n' | "$PROGRAM" --journal trip --today 2060-01-01 > out
 printf 'no\n\ndid\nmap\npace\nstory\n' | "$PROGRAM" --journal trip --today 2060-01-02 > out

@@ -1,6 +1,7 @@
 #!/bin/sh
 # Rides one stop the most times that it can be marked for. Then reads a week of 20,000 marked stops.
 set -eu
+. "$(dirname "$0")/plant_journal.sh"
 
 {
   printf 'Play a gig\nPractice scales\n1\n4\nrepeat\n999\n'
@@ -11,27 +12,21 @@ grep -qF "That's ride 998 of 999" out
 grep -qF '[x] 2. Practice scales (999 of 999 rides)' out
 tr -s ' \n' ' ' < out | grep -qF 'gave you 998 rides. In all: 999 rides.'
 
-mkdir -m 700 crowd
-awk 'function step(n) { return "{\"words\":\"Step " n "\",\"distance\":\"hour\"}" }
-function entry(event, n, rest) {
-  printf ",{\"date\":\"2027-01-04\",\"event\":%s,\"stop\":%d,\"step\":%s%s}", event, n, step(n), rest
-}
-BEGIN {
+plant_journal crowd '
   stops = 20000
-  printf "{\"roads\":{\"stops\":[{\"step\":%s}", step(0)
+  date = "2027-01-04"
+  stop(0)
   for (n = 1; n <= stops; n++) {
-    printf ",{\"step\":%s,\"toward\":0,\"status\":\"reached\",", step(n)
-    printf "\"run\":{\"rides\":2,\"wanted\":2}}"
+    stop(n, "\"toward\":0,\"status\":\"reached\",\"run\":{\"rides\":2,\"wanted\":2}")
   }
-  printf "]},\"log\":[{\"date\":\"2027-01-04\",\"event\":\"hope\",\"stop\":0,\"step\":%s}", step(0)
+  entry(date, "\"hope\"", 0)
   for (n = 1; n <= stops; n++) {
-    entry("\"nearer\"", n, "")
-    entry("{\"marked\":2}", n, "")
-    entry("{\"report\":\"ride\"}", n, ",\"rides_left\":1")
-    entry("{\"report\":\"ride\"}", n, "")
+    entry(date, "\"nearer\"", n)
+    entry(date, "{\"marked\":2}", n)
+    entry(date, "{\"report\":\"ride\"}", n, "\"rides_left\":1")
+    entry(date, "{\"report\":\"ride\"}", n)
   }
-  print "]}"
-}' > crowd/journal.json
+'
 
 printf 'nearer 1\nOne more\n1\n1\nrepeat 20002\n3\ndid 20002\nmap\nstory\n' |
   "$PROGRAM" --journal crowd --today 2027-01-05 > out

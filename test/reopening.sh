@@ -1,23 +1,21 @@
 #!/bin/sh
 # Reopens stops at both ends of a road of 20,000, whose hope was let go and taken up 50,000 times.
 set -eu
+. "$(dirname "$0")/plant_journal.sh"
 
-mkdir -m 700 trip
-awk 'function step(n) { return "{\"words\":\"Step " n "\",\"distance\":\"hour\"}" }
-function entry(event, n) {
-  return "{\"date\":\"2027-01-04\",\"event\":\"" event "\",\"stop\":" n ",\"step\":" step(n) "}"
-}
-BEGIN {
+plant_journal trip '
   stops = 20000
-  printf "{\"roads\":{\"stops\":[{\"step\":%s,\"status\":\"dropped\"}", step(0)
-  for (n = 1; n < stops; n++) {
-    printf ",{\"step\":%s,\"toward\":%d,\"status\":\"passed\"}", step(n), n - 1
+  date = "2027-01-04"
+  stop(0, "\"status\":\"dropped\"")
+  for (n = 1; n < stops; n++) stop(n, "\"toward\":" (n - 1) ",\"status\":\"passed\"")
+  entry(date, "\"hope\"", 0)
+  for (n = 1; n < stops; n++) entry(date, "\"nearer\"", n)
+  for (n = 0; n < 50000; n++) {
+    entry(date, "\"dropped\"", 0)
+    entry(date, "\"reopened\"", 0)
   }
-  printf "]},\"log\":[%s", entry("hope", 0)
-  for (n = 1; n < stops; n++) printf ",%s", entry("nearer", n)
-  for (n = 0; n < 50000; n++) printf ",%s,%s", entry("dropped", 0), entry("reopened", 0)
-  print "," entry("dropped", 0) "]}"
-}' > trip/journal.json
+  entry(date, "\"dropped\"", 0)
+'
 
 printf 'reopen 20000\nreopen 1\nreopen 2\nreopen 20000\nmap\nstory\n' |
   "$PROGRAM" --journal trip --today 2027-01-05 > out
