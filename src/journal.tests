@@ -1,4 +1,4 @@
-import ./helpers { a_step, day }
+import ./helpers { a_step, day, try_out }
 
 // A novel (0), and a page (1) on the way to it, which is on the sign.
 fn sample() -> Journal {
@@ -7,6 +7,13 @@ fn sample() -> Journal {
   page = journal.add_nearer(novel, a_step("Write a page"), day(0))
   journal.hold(page, day(0))
   journal
+}
+
+// --- The sign
+
+test "a sign is asked about on any day but the one it was written on" {
+  expect sample().due(day(0)) is none
+  expect sample().due(day(each(1, 400, -3))) == 1
 }
 
 test "the sign comes down when a nearer stop is put before it" {
@@ -28,6 +35,20 @@ test "the sign stays up when another road changes" {
   expect journal.sign == Sign { stop: 1, written: day(0) }
 }
 
+test "a ride opens the way to the farther stop" {
+  var journal = sample()
+  journal.report(1, :ride, day(0))
+  expect journal.sign is none and journal.can_offer(0) and not journal.can_offer(1)
+}
+
+test "getting part of the way keeps the sign, however often" {
+  var journal = sample()
+  for number in 1..5 { journal.report(1, :partway, day(number)) }
+  expect journal.sign == Sign { stop: 1, written: day(4) }
+}
+
+// --- Other roads and other words
+
 test "a detour takes a stop's place" {
   var journal = sample()
   detour = journal.add_detour(1, a_step("Dictate a page"), day(1))
@@ -42,58 +63,19 @@ test "rewording leaves the log's old words alone" {
   expect journal.log[1].step.words == "Write a page"
 }
 
-expect json.try_decode<Journal>(`{}`) == Journal.new()
-
-test "a saved journal whose sign skips ahead is refused" {
-  saved = json.encode(sample())
-  expect json.try_decode<Journal>(saved) == sample()
-  expect json.try_decode<Journal>(saved.replace(`"sign":{"stop":1`, `"sign":{"stop":0`)) is none
-}
-
-test "a saved journal that reopens a dropped or reached stop is refused" {
-  var journal = sample()
-  status = each("dropped", "reached")
-  if status == "dropped" { journal.drop(1, day(1)) } else { journal.report(1, :ride, day(1)) }
-
-  saved = json.encode(journal)
-  reopened = saved.replace("\"status\":\"{status}\"", `"status":"ahead"`)
-  expect json.try_decode<Journal>(saved) == journal
-  expect json.try_decode<Journal>(reopened) is none
-}
-
-// Holds the stop up on one day, and reports on it the next.
-fn Journal.try_out(edit self, id: StopId, outcome: Outcome, on: Int) {
-  @hold(id, day(on - 1))
-  @report(id, outcome, day(on))
-}
-
-test "a sign is asked about on any day but the one it was written on" {
-  expect sample().due(day(0)) is none
-  expect sample().due(day(each(1, 400, -3))) == 1
-}
-
-test "a ride opens the way to the farther stop" {
-  var journal = sample()
-  journal.report(1, :ride, day(0))
-  expect journal.sign is none and journal.can_offer(0) and not journal.can_offer(1)
-}
-
-test "getting part of the way keeps the sign, however often" {
-  var journal = sample()
-  for number in 1..5 { journal.report(1, :partway, day(number)) }
-  expect journal.sign == Sign { stop: 1, written: day(4) }
-}
+// --- Retired words
 
 test "a second stall wears a step out until it's reworded" {
   var journal = sample()
-  journal.try_out(1, :stall, 1)
+  try_out(edit journal, 1, :stall, 1)
   expect journal.can_offer(1)
 
-  journal.try_out(1, :partway, 2)
-  journal.try_out(1, :stall, 3)
+  try_out(edit journal, 1, :partway, 2)
+  try_out(edit journal, 1, :stall, 3)
   expect not journal.can_offer(1)
 
-  journal.try_out(journal.add_nearer(1, a_step("Find a pen"), day(3)), :ride, 4)
+  pen = journal.add_nearer(1, a_step("Find a pen"), day(3))
+  try_out(edit journal, pen, :ride, 4)
   expect not journal.can_offer(1)
 
   journal.reword(1, a_step("Write a bad page"), day(4))
@@ -102,22 +84,44 @@ test "a second stall wears a step out until it's reworded" {
 
 test "dropping a step and writing it again doesn't clear its stall" {
   var journal = sample()
-  journal.try_out(1, :stall, 1)
+  try_out(edit journal, 1, :stall, 1)
   again = journal.add_detour(1, a_step("write a PAGE!", :minutes), day(1))
-  journal.try_out(again, :stall, 2)
+  try_out(edit journal, again, :stall, 2)
   expect not journal.can_offer(again)
 }
 
 test "a habit keeps its words if each stall ends in a ride" {
   var journal = sample(), page = 1
   for number in 1..9 by 2 {
-    journal.try_out(page, :stall, number)
-    journal.try_out(page, :ride, number + 1)
+    try_out(edit journal, page, :stall, number)
+    try_out(edit journal, page, :ride, number + 1)
     page = journal.add_nearer(0, a_step("Write a page"), day(number + 1))
   }
 
   expect journal.can_offer(page)
 }
+
+test "reaching a stop by marking it doesn't forget its wait" {
+  var journal = sample()
+  journal.mark(1, 3, day(0))
+  try_out(edit journal, 1, :ride, 1)
+  try_out(edit journal, 1, :stall, 2)
+  journal.mark(1, 1, day(2))
+  again = journal.add_nearer(0, a_step("Write a page"), day(2))
+  try_out(edit journal, again, :stall, 3)
+  expect journal.roads.stops[1].status == :reached and not journal.can_offer(again)
+}
+
+test "reopening doesn't forget a wait" {
+  var journal = sample()
+  try_out(edit journal, 1, :stall, 1)
+  journal.drop(1, day(1))
+  journal.reopen(1, day(1))
+  try_out(edit journal, 1, :stall, 2)
+  expect not journal.can_offer(1)
+}
+
+// --- Marked stops
 
 test "marking a stop leaves its sign due, and an early ride is the day's answer" {
   var journal = sample()
@@ -155,32 +159,7 @@ test "rewording keeps a stop's run, and a detour has none" {
   expect journal.roads.stops[detour].run is none
 }
 
-test "reaching a stop by marking it doesn't forget its wait" {
-  var journal = sample()
-  journal.mark(1, 3, day(0))
-  journal.try_out(1, :ride, 1)
-  journal.try_out(1, :stall, 2)
-  journal.mark(1, 1, day(2))
-  again = journal.add_nearer(0, a_step("Write a page"), day(2))
-  journal.try_out(again, :stall, 3)
-  expect journal.roads.stops[1].status == :reached and not journal.can_offer(again)
-}
-
-test "a saved journal whose map and log disagree on a stop's rides is refused" {
-  var journal = sample()
-  journal.mark(1, 3, day(0))
-  journal.report(1, :ride, day(1))
-  saved = json.encode(journal)
-  expect json.try_decode<Journal>(saved) == journal
-
-  (was, now) = each(
-    (`"rides":1`, `"rides":0`),
-    (`"rides":1`, `"rides":2`),
-    (`,"run":{"rides":1,"wanted":3}`, ""),
-    (`,"rides_left":2`, ""),
-  )
-  expect json.try_decode<Journal>(saved.replace(was, now)) is none
-}
+// --- Reopening
 
 test "a reopened stop is as it was, with its marking and rides" {
   var journal = sample()
@@ -206,13 +185,41 @@ test "reopening takes down a sign on the stop beyond it, and leaves any other" {
   expect journal.sign is none
 }
 
-test "reopening doesn't forget a wait" {
+// --- Saving
+
+expect json.try_decode<Journal>(`{}`) == Journal.new()
+
+test "a saved journal whose sign skips ahead is refused" {
+  saved = json.encode(sample())
+  expect json.try_decode<Journal>(saved) == sample()
+  expect json.try_decode<Journal>(saved.replace(`"sign":{"stop":1`, `"sign":{"stop":0`)) is none
+}
+
+test "a saved journal that reopens a dropped or reached stop is refused" {
   var journal = sample()
-  journal.try_out(1, :stall, 1)
-  journal.drop(1, day(1))
-  journal.reopen(1, day(1))
-  journal.try_out(1, :stall, 2)
-  expect not journal.can_offer(1)
+  status = each("dropped", "reached")
+  if status == "dropped" { journal.drop(1, day(1)) } else { journal.report(1, :ride, day(1)) }
+
+  saved = json.encode(journal)
+  reopened = saved.replace("\"status\":\"{status}\"", `"status":"ahead"`)
+  expect json.try_decode<Journal>(saved) == journal
+  expect json.try_decode<Journal>(reopened) is none
+}
+
+test "a saved journal whose map and log disagree on a stop's rides is refused" {
+  var journal = sample()
+  journal.mark(1, 3, day(0))
+  journal.report(1, :ride, day(1))
+  saved = json.encode(journal)
+  expect json.try_decode<Journal>(saved) == journal
+
+  (was, now) = each(
+    (`"rides":1`, `"rides":0`),
+    (`"rides":1`, `"rides":2`),
+    (`,"run":{"rides":1,"wanted":3}`, ""),
+    (`,"rides_left":2`, ""),
+  )
+  expect json.try_decode<Journal>(saved.replace(was, now)) is none
 }
 
 test "a saved journal reads back, whatever becomes of a reopened stop" {
@@ -248,10 +255,10 @@ fn with_worn_out_list(journal: Journal, keys: [Text]) -> Text {
 
 test "a saved journal's worn-out words come from its log" {
   var journal = sample()
-  journal.try_out(1, :stall, 1)
+  try_out(edit journal, 1, :stall, 1)
   expect json.decode_saved<Journal>(with_worn_out_list(journal, ["writeapage"])).can_offer(1)
 
-  journal.try_out(1, :stall, 2)
+  try_out(edit journal, 1, :stall, 2)
   expect json.encode(journal).contains(`"worn_out":["writeapage"]`)
   read_back = json.decode_saved<Journal>(with_worn_out_list(journal, []))
   expect read_back == journal and not read_back.can_offer(1)
@@ -261,7 +268,7 @@ test "a saved sign comes down if its spelling has come to count as words that st
   var journal = sample()
   for number, words in ["Write a page", "Pen a page"] {
     journal.reword(1, a_step(words), day(number))
-    journal.try_out(1, :stall, number + 1)
+    try_out(edit journal, 1, :stall, number + 1)
   }
 
   journal.hold(1, day(2))

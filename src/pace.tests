@@ -1,10 +1,10 @@
-import ./helpers { a_step, day }
+import ./helpers { a_step, day, try_out }
 import ./journal { Outcome }
 import ./page { Page }
 import ./views
 
 // Adds steps toward stop 0, and reports on each. None is left unfinished.
-fn Journal.live(
+fn Journal.try_new_steps(
   edit self,
   times: Int,
   distance: Distance,
@@ -14,16 +14,14 @@ fn Journal.live(
 ) {
   for _ in 0..times {
     id = @add_nearer(0, a_step("Step {@log.size}", distance, kind), day(on - 1))
-    @hold(id, day(on - 1))
-    @report(id, outcome, day(on))
+    try_out(edit self, id, outcome, on)
     if outcome is not :ride { @drop(id, day(on)) }
   }
 }
 
-fn Journal.answer_for_a_hope(edit self, outcome: Outcome) {
+fn Journal.try_a_new_hope(edit self, outcome: Outcome) {
   id = @add_hope(a_step("Hope {@log.size}", :longer), day(0))
-  @hold(id, day(0))
-  @report(id, outcome, day(1))
+  try_out(edit self, id, outcome, 1)
 }
 
 fn hopeful() -> Journal {
@@ -53,57 +51,55 @@ expect chosen_distance(hopeful()) == :minutes
 
 test "each ride aims farther, and a stall aims nearer" {
   var book = hopeful()
-  book.live(1, :minutes, :make, :ride)
+  book.try_new_steps(1, :minutes, :make, :ride)
   expect chosen_distance(book) == :hour
-  book.live(1, :hour, :make, :ride)
+  book.try_new_steps(1, :hour, :make, :ride)
   expect chosen_distance(book) == :day
-  book.live(1, :day, :make, :stall)
+  book.try_new_steps(1, :day, :make, :stall)
   expect chosen_distance(book) == :hour
 }
 
 test "someone who has had no ride yet isn't asked for more than an hour" {
   var book = hopeful()
-  book.live(1, :longer, :make, :stall)
+  book.try_new_steps(1, :longer, :make, :stall)
   expect chosen_distance(book) == :hour
 }
 
 test "a stall on the destination itself aims back at the writer's stride" {
   var book = hopeful()
-  book.live(1, :hour, :make, :ride)
-  book.hold(0, day(1))
-  book.report(0, :stall, day(2))
+  book.try_new_steps(1, :hour, :make, :ride)
+  try_out(edit book, 0, :stall, 2)
   expect chosen_distance(book) == :hour
 }
 
 test "a stall on the destination doesn't ask more of someone who has had no ride" {
   var book = hopeful()
-  book.live(each(0, 1), :minutes, :make, :stall)
-  book.hold(0, day(1))
-  book.report(0, :stall, day(2))
+  book.try_new_steps(each(0, 1), :minutes, :make, :stall)
+  try_out(edit book, 0, :stall, 2)
   expect chosen_distance(book) == :minutes
 }
 
 test "a size that keeps stalling is left alone, until those stalls are long past" {
   var book = hopeful()
-  book.live(2, :day, :make, :stall)
-  book.live(10, :hour, :make, :ride)
+  book.try_new_steps(2, :day, :make, :stall)
+  book.try_new_steps(10, :hour, :make, :ride)
   expect chosen_distance(book) == :hour and Pace.of(book).stride() == :hour
-  book.live(20, :hour, :make, :ride)
+  book.try_new_steps(20, :hour, :make, :ride)
   expect chosen_distance(book) == :day
 }
 
 test "one small ride doesn't hold back someone with a long stride" {
   var book = hopeful()
-  book.live(4, :day, :make, :ride)
-  book.live(1, :minutes, :make, :ride)
+  book.try_new_steps(4, :day, :make, :ride)
+  book.try_new_steps(1, :minutes, :make, :ride)
   expect chosen_distance(book) == :day
 }
 
 test "the kind that gets rides is chosen" (liked: Kind, avoided: Kind) {
   if liked == avoided { return }
   var book = hopeful()
-  book.live(2, :hour, avoided, :stall)
-  book.live(2, :hour, liked, :ride)
+  book.try_new_steps(2, :hour, avoided, :stall)
+  book.try_new_steps(2, :hour, liked, :ride)
   expect Pace.of(book).best_kind() == liked
   expect chosen_among(book, [a_step("A", :hour, liked), a_step("B", :hour, avoided)]).words == "A"
 }
@@ -118,8 +114,8 @@ test "silent days between the reports change nothing that's learned" (
   var daily = hopeful(), with_gaps = hopeful(), on = 0
   for number, (distance, kind, outcome, gap) in reports {
     on += 1 + Int(gap)
-    daily.live(1, distance, kind, outcome, number + 1)
-    with_gaps.live(1, distance, kind, outcome, on)
+    daily.try_new_steps(1, distance, kind, outcome, number + 1)
+    with_gaps.try_new_steps(1, distance, kind, outcome, on)
   }
 
   var choices = List<Step>()
@@ -137,9 +133,9 @@ test "sizes and kinds are learned only from steps that the writer described" (
   var steps_alone = hopeful(), with_hopes = hopeful()
   for (distance, kind, outcome, on_a_hope) in reports {
     // The writer is never asked for a destination's size.
-    if on_a_hope is some(answer) { with_hopes.answer_for_a_hope(answer) }
-    steps_alone.live(1, distance, kind, outcome)
-    with_hopes.live(1, distance, kind, outcome)
+    if on_a_hope is some(answer) { with_hopes.try_a_new_hope(answer) }
+    steps_alone.try_new_steps(1, distance, kind, outcome)
+    with_hopes.try_new_steps(1, distance, kind, outcome)
   }
 
   expect pace_page(with_hopes) == pace_page(steps_alone)
@@ -150,13 +146,13 @@ test "after any reports, a no to a destination aims at the nearer of the stride 
 ) {
   var steps_alone = hopeful(), with_hopes = hopeful()
   for (distance, outcome, on_a_hope) in reports {
-    steps_alone.live(1, distance, :make, outcome)
-    with_hopes.live(1, distance, :make, outcome)
-    if on_a_hope is some(answer) { with_hopes.answer_for_a_hope(answer) }
+    steps_alone.try_new_steps(1, distance, :make, outcome)
+    with_hopes.try_new_steps(1, distance, :make, outcome)
+    if on_a_hope is some(answer) { with_hopes.try_a_new_hope(answer) }
   }
 
   before = Pace.of(with_hopes).aim()
-  with_hopes.answer_for_a_hope(:stall)
+  with_hopes.try_a_new_hope(:stall)
   after = Pace.of(with_hopes).aim()
   expect not after.is_beyond(before)
 

@@ -1,4 +1,4 @@
-import ./helpers { a_step, day }
+import ./helpers { a_step, day, try_out }
 import ./step { tidy }
 
 fn told(book: Journal, on: Int) -> Text {
@@ -11,8 +11,7 @@ fn told(book: Journal, on: Int) -> Text {
 fn first_week() -> Journal {
   var book = Journal.new()
   novel = book.add_hope(a_step("Write a novel"), day(2))
-  book.hold(novel, day(2))
-  book.report(novel, :stall, day(3))
+  try_out(edit book, novel, :stall, 3)
   book.report(book.add_nearer(novel, a_step("Write a page"), day(3)), :ride, day(5))
   book
 }
