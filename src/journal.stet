@@ -43,11 +43,11 @@ pub type Journal {
   pub readonly roads: Roads = Roads.new(),
   pub readonly log: List<Entry> = [],
   pub readonly sign: Sign? = none,
-  pub readonly worn_out: Set<Text> = Set(),  // the keys of the steps that stalled twice
+  pub readonly retired: Set<Text> = Set(),  // the keys of the steps that stalled twice
 }
   claim every entry in @log { 0 <= entry.stop < @roads.stops.size }
   claim if @sign is some(held) {
-    @roads.is_clear(held.stop) and not @worn_out.has(@roads.stops[held.stop].step.key())
+    @roads.is_clear(held.stop) and not @retired.has(@roads.stops[held.stop].step.key())
   }
 
   // The map agrees with what the writer said.
@@ -64,8 +64,8 @@ pub type Journal {
     if stop.run is some(run) { run.rides == @log.count(entry => is_ride_to(entry, id)) }
   }
 
-  // The worn-out words are exactly those that the log says stalled twice.
-  claim every key: Text { @worn_out.has(key) == stalled_twice(@log, key) }
+  // The retired words are exactly those that the log says stalled twice.
+  claim every key: Text { @retired.has(key) == stalled_twice(@log, key) }
 
   // A closed stop stays closed until it's reopened, and the log only grows.
   claim every method except [reopen] { keeps_the_past(old @roads.stops, @roads.stops) }
@@ -73,15 +73,15 @@ pub type Journal {
     (old @log).size <= @log.size and @log[..(old @log).size] == old @log
   }
 
-  // Words that have worn out stay that way.
+  // Words that are retired stay that way.
   claim every method {
-    every key in old @worn_out { @worn_out.has(key) }
+    every key in old @retired { @retired.has(key) }
   }
 
-  // Nothing but the writer's report adds a ride or a stall, or wears words out.
+  // Nothing but the writer's report adds a ride or a stall, or retires words.
   claim every method except [report] {
     @log.filter(entry => entry.is_report()) == (old @log).filter(entry => entry.is_report())
-      and @worn_out == old @worn_out
+      and @retired == old @retired
   }
 
   // Other changes can take the sign down, but can't alter it. These three have claims of their own.
@@ -95,7 +95,7 @@ pub fn Journal.new() -> Journal { Journal {} }
 
 pub fn Journal.step(self, id: StopId) -> read Step { @roads.stops[id].step }
 
-pub fn Journal.is_worn_out(self, words: Str) -> Bool { @worn_out.has(key_of(words)) }
+pub fn Journal.is_retired(self, words: Str) -> Bool { @retired.has(key_of(words)) }
 
 pub fn Journal.can_offer(self, id: StopId) -> Bool {
   // Other claims are stated by this function, so it mustn't turn down a stop for any other reason.
@@ -106,7 +106,7 @@ pub fn Journal.can_offer(self, id: StopId) -> Bool {
       and not stalled_twice(@log, stops[id].step.key())
       and every stop in stops { stop.toward != id or stop.status is not :ahead })
 
-  @roads.is_clear(id) and not @is_worn_out(@step(id).words)
+  @roads.is_clear(id) and not @is_retired(@step(id).words)
 }
 
 // The stop to ask about today. A sign dated in the future is asked about too, so that one visit
@@ -144,7 +144,7 @@ pub fn Journal.add_detour(edit self, around: StopId, step: Step, today: Date) ->
 
 // Different words for the stop on the sign write the sign anew, so that they get their day.
 pub fn Journal.reword(edit self, id: StopId, step: Step, today: Date) {
-  require @roads.is_ahead(id), not @is_worn_out(step.words)
+  require @roads.is_ahead(id), not @is_retired(step.words)
   claim @step(id) == step
   spec is_rewritten = (old @sign)?.stop == id and step.key() != old @step(id).key()
   claim @sign == if is_rewritten { Sign { stop: id, written: today } } else { old @sign }
@@ -214,9 +214,9 @@ pub fn Journal.report(edit self, id: StopId, outcome: Outcome, today: Date) {
     old @sign is some(held) and held.stop == id and held.written != today and @due(today) is none
   }
 
-  // A stall wears the words out if they stalled before, unless that stop has had a ride since.
+  // A stall retires the words if they stalled before, unless that stop has had a ride since.
   claim if outcome is :stall {
-    @worn_out.has(taken.key()) == stall_still_counts(old @log, taken.key())
+    @retired.has(taken.key()) == stall_still_counts(old @log, taken.key())
   }
 
   // So no stop is offered after a second stall in the same words, unless a ride came in between.
@@ -236,7 +236,7 @@ pub fn Journal.report(edit self, id: StopId, outcome: Outcome, today: Date) {
     :ride if keeps_the_sign => @sign = Sign { stop: id, written: today }
     :ride => @sign = if_still_clear(@sign, @roads)
     :partway => @sign = Sign { stop: id, written: today }
-    :stall => (@sign, @worn_out) = (none, stalls.worn_out_by(@log))
+    :stall => (@sign, @retired) = (none, stalls.retired_by(@log))
   }
 }
 

@@ -65,7 +65,7 @@ test "rewording leaves the log's old words alone" {
 
 // --- Retired words
 
-test "a second stall wears a step out until it's reworded" {
+test "a second stall retires a step's words until it's reworded" {
   var journal = sample()
   try_out(edit journal, 1, :stall, 1)
   expect journal.can_offer(1)
@@ -249,18 +249,18 @@ test "a saved map's lost drop isn't excused by an earlier reopening, or another 
   expect json.try_decode<Journal>(saved.replace(`"status":"dropped"`, `"status":"ahead"`)) is none
 }
 
-fn with_worn_out_list(journal: Journal, keys: [Text]) -> Text {
-  json.encode(Saved { ..journal.stand_in(), worn_out: Set.of(keys) })
+fn with_retired_list(journal: Journal, keys: [Text]) -> Text {
+  json.encode(Saved { ..journal.stand_in(), retired: Set.of(keys) })
 }
 
-test "a saved journal's worn-out words come from its log" {
+test "a saved journal's retired words come from its log" {
   var journal = sample()
   try_out(edit journal, 1, :stall, 1)
-  expect json.decode_saved<Journal>(with_worn_out_list(journal, ["writeapage"])).can_offer(1)
+  expect json.decode_saved<Journal>(with_retired_list(journal, ["writeapage"])).can_offer(1)
 
   try_out(edit journal, 1, :stall, 2)
   expect json.encode(journal).contains(`"worn_out":["writeapage"]`)
-  read_back = json.decode_saved<Journal>(with_worn_out_list(journal, []))
+  read_back = json.decode_saved<Journal>(with_retired_list(journal, []))
   expect read_back == journal and not read_back.can_offer(1)
 }
 

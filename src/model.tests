@@ -189,7 +189,7 @@ fn Player.write(edit self, command: Str, number: Int) {
   toward = @record.places[number - 1].toward
   @bring_up("{command} {number}")
   words = if @rng.below(2) == 0 { "town {word}" } else { "Town  {word}" }
-  if @record.banned.has(word) {
+  if @record.retired.has(word) {
     @say(words)
     expect @sees("try different ones")
     return

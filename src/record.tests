@@ -18,7 +18,7 @@ pub data Note { day: Int, deed: Deed, word: Int }
 pub data Record {
   places: List<Place> = [],
   stalls: List<(Int, Int)> = [],  // a stop with no ride since, and its word at the time
-  banned: List<Int> = [],
+  retired: List<Int> = [],
   sign: Held? = none,
   gave_way: Int? = none,     // the stop whose early ride has just taken it off the sign
   reported: List<Int> = [],  // the stop of each report, in the order that they were typed
@@ -48,7 +48,7 @@ pub fn Record.wanted(self) -> List<Int> {
 pub fn Record.may_be_suggested(self) -> List<Int> {
   wanted = @wanted()
   wanted.filter(number => {
-    not @banned.has(@places[number - 1].word)
+    not @retired.has(@places[number - 1].word)
       and wanted.all(other => other == number or not @road_from(other).has(number))
   })
 }
@@ -130,7 +130,7 @@ pub fn Record.mark(edit self, number: Int, rides: Int, today: Int) {
 fn Record.stall(edit self, number: Int, today: Int) {
   @note(number, :wait, today)
   word = @places[number - 1].word
-  if @stalls.any(((_, was)) => was == word) { @banned.push(word) }
+  if @stalls.any(((_, was)) => was == word) { @retired.push(word) }
 
   @stalls.push((number, word))
   @sign = none

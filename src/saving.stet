@@ -1,23 +1,24 @@
 // How a journal is written to its file, and read back.
 part of journal
 
-// worn_out is written for earlier versions, which rely on it. This one works it out from the log,
-// so that it's right even if the spellings that count as the same have changed.
+// The retired words are written for earlier versions, which rely on them. This one works them out
+// from the log, so that they're right even if the spellings that count as the same have changed.
 pub data Saved {
   roads: Roads = Roads.new(),
   log: List<Entry> = [],
   sign: Sign? = none,
-  worn_out: Set<Text> = Set(),
+  retired: Set<Text> = Set(),
 }
 
-pub Saved is Json
+// The file keeps the name that it has always had for them.
+pub Saved is Json { retired as "worn_out" }
 pub Journal is Json { is_saved = true }
 
 pub Journal is StandIn {
   rejection = "has a log or a sign that doesn't fit its map"
 
   fn stand_in(self) -> Saved {
-    Saved { roads: @roads, log: @log, sign: @sign, worn_out: @worn_out }
+    Saved { roads: @roads, log: @log, sign: @sign, retired: @retired }
   }
 
   fn from_stand_in(take saved: Saved) -> Journal? { restore(saved) }
@@ -29,10 +30,10 @@ fn restore(take saved: Saved) -> Journal? {
   if not (drops_match(map, log) and runs_match(map, log)) { return none }
   if sign is some(held) and not map.is_clear(held.stop) { return none }
 
-  // A sign whose words turn out to be worn out comes down, and the journal is still good.
-  worn_out = stalls.worn_out_by(log)
-  is_worn_out = sign is some(held) and worn_out.has(map.stops[held.stop].step.key())
-  Journal { roads: map, log, sign: if is_worn_out { none } else { sign }, worn_out }
+  // A sign whose words turn out to be retired comes down, and the journal is still good.
+  retired = stalls.retired_by(log)
+  is_retired = sign is some(held) and retired.has(map.stops[held.stop].step.key())
+  Journal { roads: map, log, sign: if is_retired { none } else { sign }, retired }
 }
 
 fn Entry.fits(self, map: Roads) -> Bool {

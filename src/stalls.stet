@@ -1,16 +1,16 @@
-// Works out from the log which words have worn out.
+// Works out from the log which words are retired.
 import ./journal { Entry }
 import ./roads { StopId }
 
 // Returns the keys of the steps that stalled twice.
-pub fn worn_out_by(log: [Entry]) -> Set<Text> {
+pub fn retired_by(log: [Entry]) -> Set<Text> {
   claim every key: Text { result.has(key) == stalled_twice(log, key) }
 
-  // Only a key's latest stall matters, since any earlier one was forgotten or has worn it out. Both
+  // Only a key's latest stall matters, since any earlier one was forgotten or has retired it. Both
   // maps hold positions in the log.
-  var worn_out = Set<Text>(), last_stall = Map<Text, Int>(), last_ride = Map<StopId, Int>()
+  var retired = Set<Text>(), last_stall = Map<Text, Int>(), last_ride = Map<StopId, Int>()
   for at, entry in log {
-    invariant every key: Text { worn_out.has(key) == stalled_twice(log[..at], key) }
+    invariant every key: Text { retired.has(key) == stalled_twice(log[..at], key) }
     invariant every key, stall in last_stall { 0 <= stall < at and is_stall_on(log[stall], key) }
     invariant every stop, ride in last_ride { 0 <= ride < at and is_ride_to(log[ride], stop) }
     invariant every ride in 0..at {
@@ -20,7 +20,7 @@ pub fn worn_out_by(log: [Entry]) -> Set<Text> {
     invariant every key: Text {
       every stall in 0..at {
         if is_stall_on(log[stall], key) {
-          worn_out.has(key)
+          retired.has(key)
             or stall < (last_ride.get(log[stall].stop) else -1)
             or last_stall.get(key) == stall
         }
@@ -31,13 +31,13 @@ pub fn worn_out_by(log: [Entry]) -> Set<Text> {
     if entry.event is not :report(:stall) { continue }
     key = entry.step.key()
     if last_stall.get(key) is some(stall) and (last_ride.get(log[stall].stop) else -1) < stall {
-      _ = worn_out.add(key)
+      _ = retired.add(key)
     }
 
     last_stall[key] = at
   }
 
-  worn_out
+  retired
 }
 
 // These words stalled while an earlier stall of theirs still counted.

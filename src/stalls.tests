@@ -7,7 +7,7 @@ fn retires(answers: [(StopId, Outcome)]) -> Bool {
     Entry { date: day(0), event: :report(outcome), stop, step: a_step("Scales") }
   })
 
-  worn_out_by(log).has("scales")
+  retired_by(log).has("scales")
 }
 
 test "a ride forgets an earlier wait, and never a later one" {

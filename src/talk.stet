@@ -348,7 +348,7 @@ fn Talk.answer_words(edit self, purpose: Purpose, line: Str) {
     return @write(purpose, Step { words: line, distance: :longer })
   }
 
-  if @book.is_worn_out(line) {
+  if @book.is_retired(line) {
     return @said.say("Those words have stood by the road twice already. Try different ones.")
   }
 
@@ -414,13 +414,13 @@ fn Talk.move_on(edit self) {
 
   @settle()
   if @book.sign is not none { return }
-  worn = @book.roads.last_clear() else {
+  retired = @book.roads.last_clear() else {
     @question = :words(:hope(:traveler))
     return
   }
 
-  @said.say("{@quoted(worn)} is still ahead, but it won't go back on the sign in those words.")
-  @question = :words(:nearer(worn, :traveler))
+  @said.say("{@quoted(retired)} is still ahead, but it won't go back on the sign in those words.")
+  @question = :words(:nearer(retired, :traveler))
 }
 
 // Drops the question, apart from the day's report, and puts up a sign if there's none.

@@ -103,7 +103,7 @@ test "one stall each on 15k and 1.5k retires neither" {
   _ = talk.tell(["Run a marathon", "Run 15k", "2", "4"])
   _ = talk.return_after(1, ["no", "Run 1.5k", "1", "4"])
   expect not talk.return_after(1, ["no"]).contains("That's twice")
-  expect talk.book.worn_out.is_empty()
+  expect talk.book.retired.is_empty()
 }
 
 test "a wait on half of an amount doesn't count against the whole one" {

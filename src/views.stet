@@ -46,7 +46,7 @@ fn map_row(book: Journal, id: StopId, depth: Int) -> Text {
     if depth > deepest_indent { notes.push("toward stop {next + 1}") }
   }
 
-  if stop.status is :ahead and book.is_worn_out(stop.step.words) { notes.push("off the sign") }
+  if stop.status is :ahead and book.is_retired(stop.step.words) { notes.push("off the sign") }
   if stop.long_run() is some(run) { notes.push("{run.rides} of {run.wanted} rides") }
   row = "{"  ".repeat(min(depth, deepest_indent))}[{mark}] {id + 1}. {stop.step.words}"
   if notes.is_empty() { row } else { "{row} ({notes.join("; ")})" }
