@@ -6,13 +6,16 @@ import time { Date }
 import ./roads {
   RideCount, Roads, StopId, comes_before, keeps_the_past, leads_somewhere_wanted, reopens_only,
 }
-import ./stalls { is_ride_to, stall_still_counts, stalled_twice }
+import ./waits { is_ride_to, wait_still_counts, waited_twice }
 import ./step { Step, key_of }
 
 pub type Outcome =
-  | ride  // the step was taken
-  | partway
-  | stall
+  | ride     // "yes" or `did`: the step was taken
+  | stretch  // "some": a stretch on foot, part of the way
+  | wait     // "no"
+
+// The file keeps the names that it has always had for these.
+pub Outcome is Json { stretch as "partway", wait as "stall" }
 
 pub type Event =
   | hope    // a new destination
@@ -43,7 +46,7 @@ pub type Journal {
   pub readonly roads: Roads = Roads.new(),
   pub readonly log: List<Entry> = [],
   pub readonly sign: Sign? = none,
-  pub readonly retired: Set<Text> = Set(),  // the keys of the steps that stalled twice
+  pub readonly retired: Set<Text> = Set(),  // the keys of the steps that got two waits
 }
   claim every entry in @log { 0 <= entry.stop < @roads.stops.size }
   claim if @sign is some(held) {
@@ -64,8 +67,8 @@ pub type Journal {
     if stop.run is some(run) { run.rides == @log.count(entry => is_ride_to(entry, id)) }
   }
 
-  // The retired words are exactly those that the log says stalled twice.
-  claim every key: Text { @retired.has(key) == stalled_twice(@log, key) }
+  // The retired words are exactly those that the log says got two waits.
+  claim every key: Text { @retired.has(key) == waited_twice(@log, key) }
 
   // A closed stop stays closed until it's reopened, and the log only grows.
   claim every method except [reopen] { keeps_the_past(old @roads.stops, @roads.stops) }
@@ -78,7 +81,7 @@ pub type Journal {
     every key in old @retired { @retired.has(key) }
   }
 
-  // Nothing but the writer's report adds a ride or a stall, or retires words.
+  // Nothing but the writer's report adds a ride or a wait, or retires words.
   claim every method except [report] {
     @log.filter(entry => entry.is_report()) == (old @log).filter(entry => entry.is_report())
       and @retired == old @retired
@@ -103,7 +106,7 @@ pub fn Journal.can_offer(self, id: StopId) -> Bool {
   claim result
     == (0 <= id < stops.size
       and stops[id].status is :ahead
-      and not stalled_twice(@log, stops[id].step.key())
+      and not waited_twice(@log, stops[id].step.key())
       and every stop in stops { stop.toward != id or stop.status is not :ahead })
 
   @roads.is_clear(id) and not @is_retired(@step(id).words)
@@ -203,10 +206,10 @@ pub fn Journal.report(edit self, id: StopId, outcome: Outcome, today: Date) {
   claim if is_early and (old @sign)?.stop == id {
     @sign == Sign { stop: id, written: today }
   } else {
-    @sign is none or outcome is :partway or same_sign(old self, self)
+    @sign is none or outcome is :stretch or same_sign(old self, self)
   }
 
-  claim outcome is :stall or stays_up_while_clear(old self, self)
+  claim outcome is :wait or stays_up_while_clear(old self, self)
   claim asks_nothing_new(old self, self, today)
 
   // Only a sign from another day gets a "no" or a "some", and then there's no more to ask today.
@@ -214,14 +217,14 @@ pub fn Journal.report(edit self, id: StopId, outcome: Outcome, today: Date) {
     old @sign is some(held) and held.stop == id and held.written != today and @due(today) is none
   }
 
-  // A stall retires the words if they stalled before, unless that stop has had a ride since.
-  claim if outcome is :stall {
-    @retired.has(taken.key()) == stall_still_counts(old @log, taken.key())
+  // A wait retires the words if they got a wait before, unless that stop has had a ride since.
+  claim if outcome is :wait {
+    @retired.has(taken.key()) == wait_still_counts(old @log, taken.key())
   }
 
-  // So no stop is offered after a second stall in the same words, unless a ride came in between.
+  // So no stop is offered after a second wait in the same words, unless a ride came in between.
   claim every at, entry in old @log {
-    if outcome is :stall and entry.event is :report(:stall) and entry.stop == id {
+    if outcome is :wait and entry.event is :report(:wait) and entry.stop == id {
       entry.step.words != taken.words
         or not @can_offer(id)
         or any later in at..(old @log).size { is_ride_to((old @log)[later], id) }
@@ -235,8 +238,8 @@ pub fn Journal.report(edit self, id: StopId, outcome: Outcome, today: Date) {
   match outcome {
     :ride if keeps_the_sign => @sign = Sign { stop: id, written: today }
     :ride => @sign = if_still_clear(@sign, @roads)
-    :partway => @sign = Sign { stop: id, written: today }
-    :stall => (@sign, @retired) = (none, stalls.retired_by(@log))
+    :stretch => @sign = Sign { stop: id, written: today }
+    :wait => (@sign, @retired) = (none, waits.retired_by(@log))
   }
 }
 
@@ -349,7 +352,7 @@ pub proof fn two_waits_keep_words_off_the_sign(journal: Journal, first: Int, sec
   spec log = journal.log
 
   require 0 <= first < second < log.size, log[first].stop == log[second].stop
-  require log[first].event is :report(:stall), log[second].event is :report(:stall)
+  require log[first].event is :report(:wait), log[second].event is :report(:wait)
   require log[first].step.key() == log[second].step.key()
   require every at in first..second {
     log[at].event is not :report(:ride) or log[at].stop != log[first].stop
@@ -357,5 +360,5 @@ pub proof fn two_waits_keep_words_off_the_sign(journal: Journal, first: Int, sec
 
   claim if journal.sign is some(held) { journal.step(held.stop).key() != log[first].step.key() }
 
-  stalls.stays_stalled_twice(log, log[first].step.key(), second)
+  waits.stays_waited_twice(log, log[first].step.key(), second)
 }

@@ -43,7 +43,7 @@ test "a ride opens the way to the farther stop" {
 
 test "getting part of the way keeps the sign, however often" {
   var journal = sample()
-  for number in 1..5 { journal.report(1, :partway, day(number)) }
+  for number in 1..5 { journal.report(1, :stretch, day(number)) }
   expect journal.sign == Sign { stop: 1, written: day(4) }
 }
 
@@ -65,13 +65,13 @@ test "rewording leaves the log's old words alone" {
 
 // --- Retired words
 
-test "a second stall retires a step's words until it's reworded" {
+test "a second wait keeps a step off the sign until it's reworded" {
   var journal = sample()
-  try_out(edit journal, 1, :stall, 1)
+  try_out(edit journal, 1, :wait, 1)
   expect journal.can_offer(1)
 
-  try_out(edit journal, 1, :partway, 2)
-  try_out(edit journal, 1, :stall, 3)
+  try_out(edit journal, 1, :stretch, 2)
+  try_out(edit journal, 1, :wait, 3)
   expect not journal.can_offer(1)
 
   pen = journal.add_nearer(1, a_step("Find a pen"), day(3))
@@ -82,18 +82,18 @@ test "a second stall retires a step's words until it's reworded" {
   expect journal.can_offer(1)
 }
 
-test "dropping a step and writing it again doesn't clear its stall" {
+test "dropping a step and writing it again doesn't clear its wait" {
   var journal = sample()
-  try_out(edit journal, 1, :stall, 1)
+  try_out(edit journal, 1, :wait, 1)
   again = journal.add_detour(1, a_step("write a PAGE!", :minutes), day(1))
-  try_out(edit journal, again, :stall, 2)
+  try_out(edit journal, again, :wait, 2)
   expect not journal.can_offer(again)
 }
 
-test "a habit keeps its words if each stall ends in a ride" {
+test "a habit keeps its words if each wait ends in a ride" {
   var journal = sample(), page = 1
   for number in 1..9 by 2 {
-    try_out(edit journal, page, :stall, number)
+    try_out(edit journal, page, :wait, number)
     try_out(edit journal, page, :ride, number + 1)
     page = journal.add_nearer(0, a_step("Write a page"), day(number + 1))
   }
@@ -105,19 +105,19 @@ test "reaching a stop by marking it doesn't forget its wait" {
   var journal = sample()
   journal.mark(1, 3, day(0))
   try_out(edit journal, 1, :ride, 1)
-  try_out(edit journal, 1, :stall, 2)
+  try_out(edit journal, 1, :wait, 2)
   journal.mark(1, 1, day(2))
   again = journal.add_nearer(0, a_step("Write a page"), day(2))
-  try_out(edit journal, again, :stall, 3)
+  try_out(edit journal, again, :wait, 3)
   expect journal.roads.stops[1].status == :reached and not journal.can_offer(again)
 }
 
 test "reopening doesn't forget a wait" {
   var journal = sample()
-  try_out(edit journal, 1, :stall, 1)
+  try_out(edit journal, 1, :wait, 1)
   journal.drop(1, day(1))
   journal.reopen(1, day(1))
-  try_out(edit journal, 1, :stall, 2)
+  try_out(edit journal, 1, :wait, 2)
   expect not journal.can_offer(1)
 }
 
@@ -255,20 +255,20 @@ fn with_retired_list(journal: Journal, keys: [Text]) -> Text {
 
 test "a saved journal's retired words come from its log" {
   var journal = sample()
-  try_out(edit journal, 1, :stall, 1)
+  try_out(edit journal, 1, :wait, 1)
   expect json.decode_saved<Journal>(with_retired_list(journal, ["writeapage"])).can_offer(1)
 
-  try_out(edit journal, 1, :stall, 2)
+  try_out(edit journal, 1, :wait, 2)
   expect json.encode(journal).contains(`"worn_out":["writeapage"]`)
   read_back = json.decode_saved<Journal>(with_retired_list(journal, []))
   expect read_back == journal and not read_back.can_offer(1)
 }
 
-test "a saved sign comes down if its spelling has come to count as words that stalled twice" {
+test "a saved sign comes down if its spelling has come to count as words that got two waits" {
   var journal = sample()
   for number, words in ["Write a page", "Pen a page"] {
     journal.reword(1, a_step(words), day(number))
-    try_out(edit journal, 1, :stall, number + 1)
+    try_out(edit journal, 1, :wait, number + 1)
   }
 
   journal.hold(1, day(2))

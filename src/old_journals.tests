@@ -2,14 +2,14 @@
 import server/scenarios
 import ./main { plant_journal, saved_journal, visit_on, with_tool }
 
-// The first version of the program wrote this. "Run 5k" stalled twice, and "Walk" is before it.
+// The first version of the program wrote this. "Run 5k" got two waits, and "Walk" is before it.
 pub const first_layout: [u8] = embed "samples/first_layout.json"
 
-// An earlier version wrote this. "Kitabı oku" and "Διάβασε" each stalled twice.
+// An earlier version wrote this. "Kitabı oku" and "Διάβασε" each got two waits.
 const capitals_retired: [u8] = embed "samples/capitals_retired.json"
 const capitals_refused: [u8] = embed "samples/capitals_refused.txt"
 
-// An earlier version wrote this. "Save $.50" stalled once, and is on the sign as "Save $50".
+// An earlier version wrote this. "Save $.50" got one wait, and is on the sign as "Save $50".
 const amount_reworded: [u8] = embed "samples/amount_reworded.json"
 const amount_waits_once: [u8] = embed "samples/amount_waits_once.txt"
 
@@ -61,7 +61,7 @@ test "an old journal's retired words and its sign follow today's spellings" with
     _ = visit_on(6, "no\n\n")
     saved = saved_journal()
 
-    // Each spelling has stalled once. An earlier version took only the amounts to be the same.
+    // Each spelling has had one wait. An earlier version took only the amounts to be the same.
     (first, second, listed, is_retired) = each(
       ("Kitabı oku", "KITABI OKU", "[]", true),
       ("Διάβασε", "ΔΙΑΒΑΣΕ", "[]", true),

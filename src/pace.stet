@@ -14,7 +14,7 @@ const worth_a_try = 25
 
 pub type Pace {
   recent: List<Entry>,
-  was_hope_too_far: Bool,  // the last report was a stall on a destination
+  was_hope_too_far: Bool,  // the last report was a wait on a destination
 }
 
 // The writer never says how far off a destination is, so its reports count toward no size.
@@ -24,7 +24,7 @@ pub fn Pace.of(book: Journal) -> Pace {
   Pace {
     recent: copy on_steps.last_items(remembered_reports),
     was_hope_too_far: reports.last() is some(last)
-      and last.event is :report(:stall)
+      and last.event is :report(:wait)
       and book.roads.is_destination(last.stop),
   }
 }
@@ -49,7 +49,7 @@ table first_guess(distance: Distance) -> Int {
 
 // The guess weighs as much as two reports, and getting part of the way as much as half a ride.
 fn chance(record: Tally, guess: Int) -> Int {
-  (100 * record.rides + 50 * record.partways + 2 * guess) / (record.tries() + 2)
+  (100 * record.rides + 50 * record.stretches + 2 * guess) / (record.tries() + 2)
 }
 
 fn Pace.distance_chance(self, distance: Distance) -> Int {
@@ -73,20 +73,20 @@ pub fn Pace.best_kind(self) -> Kind? {
     .max_by(kind => @kind_chance(kind))
 }
 
-// The distance to try next. A stall on a destination can only bring it nearer.
+// The distance to try next. A wait on a destination can only bring it nearer.
 pub fn Pace.aim(self) -> Distance {
   by_steps = @aim_by_steps()
   if not @was_hope_too_far { return by_steps }
-  by_hope = @aim_after_stall(:longer)
+  by_hope = @aim_after_wait(:longer)
   if by_hope.is_beyond(by_steps) { by_steps } else { by_hope }
 }
 
-// Leans nearer after a stall, and farther after a ride.
+// Leans nearer after a wait, and farther after a ride.
 fn Pace.aim_by_steps(self) -> Distance {
   last = @recent.last() else return :minutes
   tried = last.step.distance
   match last.event {
-    :report(:stall) => @aim_after_stall(tried)
+    :report(:wait) => @aim_after_wait(tried)
     :report(:ride) => {
       farther = tried.farther() else return tried
       if @stride() is some(usual) and usual.is_beyond(tried) { return usual }
@@ -96,7 +96,7 @@ fn Pace.aim_by_steps(self) -> Distance {
   }
 }
 
-fn Pace.aim_after_stall(self, tried: Distance) -> Distance {
+fn Pace.aim_after_wait(self, tried: Distance) -> Distance {
   nearer = tried.nearer() else return tried
   usual = @stride() else Distance.hour
   if nearer.is_beyond(usual) { usual } else { nearer }
@@ -188,6 +188,6 @@ spec fn is_report_on(entry: Entry, id: StopId) -> Bool {
 // A "no" to a destination never makes the journal aim farther.
 pub proof fn no_to_a_destination_aims_no_farther(was: Journal, now: Journal, answer: Entry) {
   require now.roads == was.roads, now.log == was.log + [answer]
-  require answer.event is :report(:stall), now.roads.is_destination(answer.stop)
+  require answer.event is :report(:wait), now.roads.is_destination(answer.stop)
   claim not Pace.of(now).aim().is_beyond(Pace.of(was).aim())
 }

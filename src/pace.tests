@@ -49,39 +49,39 @@ fn pace_page(book: Journal) -> Page {
 expect choose(Journal.new()) is none
 expect chosen_distance(hopeful()) == :minutes
 
-test "each ride aims farther, and a stall aims nearer" {
+test "each ride aims farther, and a wait aims nearer" {
   var book = hopeful()
   book.try_new_steps(1, :minutes, :make, :ride)
   expect chosen_distance(book) == :hour
   book.try_new_steps(1, :hour, :make, :ride)
   expect chosen_distance(book) == :day
-  book.try_new_steps(1, :day, :make, :stall)
+  book.try_new_steps(1, :day, :make, :wait)
   expect chosen_distance(book) == :hour
 }
 
 test "someone who has had no ride yet isn't asked for more than an hour" {
   var book = hopeful()
-  book.try_new_steps(1, :longer, :make, :stall)
+  book.try_new_steps(1, :longer, :make, :wait)
   expect chosen_distance(book) == :hour
 }
 
-test "a stall on the destination itself aims back at the writer's stride" {
+test "a wait on the destination itself aims back at the writer's stride" {
   var book = hopeful()
   book.try_new_steps(1, :hour, :make, :ride)
-  try_out(edit book, 0, :stall, 2)
+  try_out(edit book, 0, :wait, 2)
   expect chosen_distance(book) == :hour
 }
 
-test "a stall on the destination doesn't ask more of someone who has had no ride" {
+test "a wait on the destination doesn't ask more of someone who has had no ride" {
   var book = hopeful()
-  book.try_new_steps(each(0, 1), :minutes, :make, :stall)
-  try_out(edit book, 0, :stall, 2)
+  book.try_new_steps(each(0, 1), :minutes, :make, :wait)
+  try_out(edit book, 0, :wait, 2)
   expect chosen_distance(book) == :minutes
 }
 
-test "a size that keeps stalling is left alone, until those stalls are long past" {
+test "a size that keeps getting waits is left alone, until those waits are long past" {
   var book = hopeful()
-  book.try_new_steps(2, :day, :make, :stall)
+  book.try_new_steps(2, :day, :make, :wait)
   book.try_new_steps(10, :hour, :make, :ride)
   expect chosen_distance(book) == :hour and Pace.of(book).stride() == :hour
   book.try_new_steps(20, :hour, :make, :ride)
@@ -98,7 +98,7 @@ test "one small ride doesn't hold back someone with a long stride" {
 test "the kind that gets rides is chosen" (liked: Kind, avoided: Kind) {
   if liked == avoided { return }
   var book = hopeful()
-  book.try_new_steps(2, :hour, avoided, :stall)
+  book.try_new_steps(2, :hour, avoided, :wait)
   book.try_new_steps(2, :hour, liked, :ride)
   expect Pace.of(book).best_kind() == liked
   expect chosen_among(book, [a_step("A", :hour, liked), a_step("B", :hour, avoided)]).words == "A"
@@ -152,7 +152,7 @@ test "after any reports, a no to a destination aims at the nearer of the stride 
   }
 
   before = Pace.of(with_hopes).aim()
-  with_hopes.try_a_new_hope(:stall)
+  with_hopes.try_a_new_hope(:wait)
   after = Pace.of(with_hopes).aim()
   expect not after.is_beyond(before)
 

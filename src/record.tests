@@ -17,7 +17,7 @@ pub data Note { day: Int, deed: Deed, word: Int }
 
 pub data Record {
   places: List<Place> = [],
-  stalls: List<(Int, Int)> = [],  // a stop with no ride since, and its word at the time
+  waits: List<(Int, Int)> = [],  // a stop with no ride since, and its word at the time
   retired: List<Int> = [],
   sign: Held? = none,
   gave_way: Int? = none,     // the stop whose early ride has just taken it off the sign
@@ -107,7 +107,7 @@ pub fn Record.reopen(edit self, number: Int, today: Int) {
 
 pub fn Record.ride(edit self, number: Int, today: Int) {
   @close_those_before(number)
-  @stalls.retain(((stop, _)) => stop != number)
+  @waits.retain(((stop, _)) => stop != number)
   @places[number - 1].rides += 1
   if @places[number - 1].rides == @places[number - 1].takes {
     @places[number - 1].is_closed = true
@@ -127,12 +127,12 @@ pub fn Record.mark(edit self, number: Int, rides: Int, today: Int) {
   }
 }
 
-fn Record.stall(edit self, number: Int, today: Int) {
+fn Record.wait(edit self, number: Int, today: Int) {
   @note(number, :wait, today)
   word = @places[number - 1].word
-  if @stalls.any(((_, was)) => was == word) { @retired.push(word) }
+  if @waits.any(((_, was)) => was == word) { @retired.push(word) }
 
-  @stalls.push((number, word))
+  @waits.push((number, word))
   @sign = none
 }
 
@@ -149,7 +149,7 @@ pub fn Record.answer(edit self, answer: Str, today: Int) {
   number = @due(today) else return
   match answer {
     "yes" => @ride(number, today)
-    "no" => @stall(number, today)
+    "no" => @wait(number, today)
     "some" => {
       @note(number, :stretch, today)
       @sign = Held { number, since: today }

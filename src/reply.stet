@@ -54,8 +54,8 @@ pub fn is_pass(line: Str) -> Bool { key_of(line) is "" | "skip" | "pass" | "late
 pub fn outcome_of(line: Str) -> Outcome? {
   match key_of(line) {
     "y" | "yes" | "yeah" | "yep" | "done" | "idid" => :ride
-    "some" | "partly" | "partway" | "abit" | "alittle" => :partway
-    "n" | "no" | "nope" | "notyet" | "nottoday" => :stall
+    "some" | "partly" | "partway" | "abit" | "alittle" => :stretch
+    "n" | "no" | "nope" | "notyet" | "nottoday" => :wait
     else => none
   }
 }
@@ -73,8 +73,8 @@ fn picks(line: Str, position: Int, name: Str, label: Str) -> Bool {
   line == "{position + 1}" or key_of(line) == name or key_of(line) == key_of(label)
 }
 
-expect outcome_of("Yes!") == :ride and outcome_of("a bit") == :partway
-expect outcome_of("Not yet.") == :stall
+expect outcome_of("Yes!") == :ride and outcome_of("a bit") == :stretch
+expect outcome_of("Not yet.") == :wait
 expect outcome_of(each("", "skip", "no idea")) is none
 expect distance_of(each("2", "Hour", "about an hour")) == :hour
 expect distance_of(each("0", "5", "-1", "")) is none

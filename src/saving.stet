@@ -31,7 +31,7 @@ fn restore(take saved: Saved) -> Journal? {
   if sign is some(held) and not map.is_clear(held.stop) { return none }
 
   // A sign whose words turn out to be retired comes down, and the journal is still good.
-  retired = stalls.retired_by(log)
+  retired = waits.retired_by(log)
   is_retired = sign is some(held) and retired.has(map.stops[held.stop].step.key())
   Journal { roads: map, log, sign: if is_retired { none } else { sign }, retired }
 }

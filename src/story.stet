@@ -95,11 +95,11 @@ fn what_happened(book: Journal, entry: Entry) -> Text {
     :reopened => ["you unfolded the sign for {place} again"]
     :report(:ride) if is_destination => ["you climbed down and looked around: this was {place}"]
     :report(:ride) => ["{one_of(drivers, entry.stop)} {one_of(lifts, entry.stop)} {place}"]
-    :report(:partway) => [
+    :report(:stretch) => [
       "you walked part of the way to {place}",
       "you put some road behind you, heading for {place}",
     ]
-    :report(:stall) => [
+    :report(:wait) => [
       "you held up {place} and watched the cars go by",
       "you waited with {place}, and shared a thermos with the traveler",
       "the traffic toward {place} was all going the other way",

@@ -7,11 +7,11 @@ fn told(book: Journal, on: Int) -> Text {
   tidy(said.lines.join(" "))
 }
 
-// Sets out on a Wednesday, stalls on the Thursday, and gets a ride on the Saturday.
+// Sets out on a Wednesday, waits on the Thursday, and gets a ride on the Saturday.
 fn first_week() -> Journal {
   var book = Journal.new()
   novel = book.add_hope(a_step("Write a novel"), day(2))
-  try_out(edit book, novel, :stall, 3)
+  try_out(edit book, novel, :wait, 3)
   book.report(book.add_nearer(novel, a_step("Write a page"), day(3)), :ride, day(5))
   book
 }

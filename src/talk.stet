@@ -7,7 +7,7 @@ import ./pace { Pace }
 import ./page { Page }
 import ./reply { Action, Verb }
 import ./roads { RideCount, StopId, keeps_the_past, most_rides, reopens_only }
-import ./stalls { stalled_twice }
+import ./waits { waited_twice }
 import ./step { Distance, Kind, Step, tidy }
 import ./story
 import ./views
@@ -278,12 +278,12 @@ fn Talk.report(edit self, id: StopId, outcome: Outcome) {
       @cheer(id)
       @aim_farther(id)
     }
-    :partway => {
+    :stretch => {
       @said.say("Part of the way is still road behind you. Keep the same sign up.")
       @show_sign()
       @settle()
     }
-    :stall => {
+    :wait => {
       @said.say(
         if @book.can_offer(id) {
           page.one_of(consolations, @book.log.size)
@@ -341,7 +341,7 @@ fn Talk.aim_farther(edit self, reached: StopId) {
 
 fn Talk.answer_words(edit self, purpose: Purpose, line: Str) {
   // A bare yes or no is a reply to the question, and not the words of a step.
-  if reply.is_pass(line) or reply.outcome_of(line) is some(:stall) { return @settle() }
+  if reply.is_pass(line) or reply.outcome_of(line) is some(:wait) { return @settle() }
   if reply.outcome_of(line) is not none { return @said.say("Put it in a few words for the sign.") }
 
   if purpose is :hope(_) {
@@ -495,5 +495,5 @@ spec fn takes_up(named: StopId?, today: Date, was: Journal, now: Journal) -> Boo
 
   reopens_only(was.roads.stops, now.roads.stops, id)
     and now.log == was.log + [Entry { date: today, event: :reopened, stop: id, step: stop.step }]
-    and (stalled_twice(now.log, stop.step.key()) or now.sign == Sign { stop: id, written: today })
+    and (waited_twice(now.log, stop.step.key()) or now.sign == Sign { stop: id, written: today })
 }

@@ -73,7 +73,7 @@ test "the next day's visit asks about the sign" {
   expect opening.contains("Your sign from 4 January 2027") and opening.contains("Did you get to")
 }
 
-test "a stall asks for a nearer stop, and its ride aims farther again" {
+test "a wait asks for a nearer stop, and its ride aims farther again" {
   var talk = first_day()
   expect talk.return_after(1, ["no"])
     .contains(`on the way to "Write a page"? Look for one that takes a few minutes`)
@@ -86,7 +86,7 @@ test "a stall asks for a nearer stop, and its ride aims farther again" {
   )
 }
 
-test "a step that stalled twice isn't offered again, and can't be written again" {
+test "a step that got two waits isn't offered again, and can't be written again" {
   var talk = first_day()
   _ = talk.return_after(1, ["no", ""])
   expect talk.sign_words() == "Write a page"
@@ -98,7 +98,7 @@ test "a step that stalled twice isn't offered again, and can't be written again"
   expect talk.book.sign is none
 }
 
-test "one stall each on 15k and 1.5k retires neither" {
+test "one wait each on 15k and 1.5k retires neither" {
   var talk = Talk.begin(Journal.new(), day(0))
   _ = talk.tell(["Run a marathon", "Run 15k", "2", "4"])
   _ = talk.return_after(1, ["no", "Run 1.5k", "1", "4"])
@@ -114,12 +114,12 @@ test "a wait on half of an amount doesn't count against the whole one" {
   expect not talk.return_after(1, ["no"]).contains("That's twice") and talk.book.can_offer(1)
 }
 
-test "a sign can't stall on the day it's written" {
+test "a sign can't get a wait on the day it's written" {
   var talk = first_day()
   expect talk.tell(["no"]).contains("until tomorrow") and talk.book == first_day().book
 }
 
-test "a sign can't stall on the day it's reworded" {
+test "a sign can't get a wait on the day it's reworded" {
   var talk = Talk.begin(Journal.new(), day(0))
   _ = talk.tell(["Run a marathon", "Run 5k", "2", "4"])
   answer = talk.return_after(1, ["reword", "Run 1k", "1", "4"])
@@ -131,7 +131,7 @@ test "a sign can't stall on the day it's reworded" {
   expect not talk.return_after(1, ["no"]).contains("That's twice") and talk.book.can_offer(1)
 }
 
-test "a destination on the sign can't stall on the day it's reworded" {
+test "a destination on the sign can't get a wait on the day it's reworded" {
   var talk = Talk.begin(Journal.new(), day(0))
   _ = talk.tell(["Run a marathon", ""])
   expect talk.return_after(1, ["reword", "Run a mile", "no"]).contains("until tomorrow")
@@ -155,7 +155,7 @@ test "the sign in the same words is still asked about, and is logged as it now r
   _ = talk.tell(["no"])
   reworded = Step { words: "write a PAGE!", distance: :minutes, kind: :practice }
   expect talk.book.log[2..].map(entry => (entry.event, entry.step))
-    == [(:reworded, reworded), (:report(:stall), reworded)]
+    == [(:reworded, reworded), (:report(:wait), reworded)]
 }
 
 test "a destination on the sign is still asked about in the same words" {
@@ -205,7 +205,7 @@ test "silence changes nothing, however long it lasts" {
   expect talk.book == first_day().book
 }
 
-test "one no after a long silence is one stall" {
+test "one no after a long silence is one wait" {
   var talk = first_day()
   _ = talk.return_after(30, ["no", ""])
   expect talk.book.log.count(entry => entry.is_report()) == 1 and talk.book.can_offer(1)
@@ -216,7 +216,7 @@ test "a terminal that's left open overnight takes the next day's report" {
   talk.hear("", day(1))
   expect talk.heard().contains("Did you get to")
   expect talk.tell(["some"]).contains("Your sign for tomorrow")
-  expect talk.book.log[2].event == :report(:partway) and talk.book.log[2].date == day(1)
+  expect talk.book.log[2].event == :report(:stretch) and talk.book.log[2].date == day(1)
 }
 
 test "a sign from a clock that ran ahead isn't asked about once its own day comes" {
@@ -316,7 +316,7 @@ test "a command that's refused brings up no question for undo to withdraw" {
   expect talk.tell([each("repeat 1", "reword 3", "nearer 9"), "undo"]).starts_with("Taken back.")
 }
 
-test "after a stall, the writer can take another road" {
+test "after a wait, the writer can take another road" {
   var talk = first_day()
   expect talk.return_after(1, ["no"]).contains("say road for another road")
   _ = talk.tell(["another road", "Tell Jo the plot", "1", "3"])
@@ -330,7 +330,7 @@ test "another road to a destination keeps the destination" {
   expect talk.book.roads.is_ahead(0) and talk.book.roads.stops[2].toward == 0
 }
 
-test "a step that stalled twice goes back up only in new words" {
+test "a step that got two waits goes back up only in new words" {
   var talk = first_day()
   _ = talk.return_after(1, ["no", ""])
   expect talk.return_after(1, ["no", "pick"]).contains("Reword it")
@@ -339,7 +339,7 @@ test "a step that stalled twice goes back up only in new words" {
   expect talk.sign_words() == "Write a bad page"
 }
 
-test "punctuation that isn't English doesn't bring back a step that stalled twice" {
+test "punctuation that isn't English doesn't bring back a step that got two waits" {
   var talk = Talk.begin(Journal.new(), day(0))
   _ = talk.tell(["Vivir en Lima", "Llama a Ana", "1", "3"])
   _ = talk.return_after(1, ["no", ""])
@@ -398,7 +398,7 @@ test "a number that isn't on the map is refused" {
   expect talk.tell([each("drop 0", "drop 3", "drop -9223372036854775808")]).contains("Which stop?")
 }
 
-test "a hope that stalled twice can be written again, but stays off the sign" {
+test "a hope that got two waits can be written again, but stays off the sign" {
   var talk = Talk.begin(Journal.new(), day(0))
   _ = talk.tell(["Write a novel", ""])
   _ = talk.return_after(1, ["no", ""])
@@ -602,7 +602,7 @@ test "a stop that an early ride closed can be reopened" {
   expect talk.sign_words() == "Write a line" and not talk.book.roads.is_ahead(3)
 }
 
-// The page (stop 2) stalled twice and was dropped, so the novel is on the sign.
+// The page (stop 2) got two waits and was dropped, so the novel is on the sign.
 fn retired_and_dropped() -> Talk {
   var talk = first_day()
   _ = talk.return_after(1, ["no", ""])

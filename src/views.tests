@@ -5,7 +5,7 @@ fn sample() -> Journal {
   novel = book.add_hope(a_step("Write a novel", :longer), day(0))
   _ = book.add_hope(a_step("See Kyoto", :longer), day(0))
   chapter = book.add_nearer(novel, a_step("Write a chapter", :day, :make), day(0))
-  for on in [1, 2] { try_out(edit book, chapter, :stall, on) }
+  for on in [1, 2] { try_out(edit book, chapter, :wait, on) }
   book.report(book.add_nearer(chapter, a_step("Call Jo", :minutes, :ask), day(2)), :ride, day(3))
   book.hold(book.add_nearer(chapter, a_step("Write a page"), day(3)), day(3))
   book

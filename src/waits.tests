@@ -11,16 +11,16 @@ fn retires(answers: [(StopId, Outcome)]) -> Bool {
 }
 
 test "a ride forgets an earlier wait, and never a later one" {
-  expect not retires([(1, :stall), (1, :ride), (1, :stall)])
-  expect retires([(1, :ride), (1, :stall), (1, :stall)])
-  expect retires([(1, :stall), (1, :ride), (1, :stall), (1, :partway), (1, :stall)])
+  expect not retires([(1, :wait), (1, :ride), (1, :wait)])
+  expect retires([(1, :ride), (1, :wait), (1, :wait)])
+  expect retires([(1, :wait), (1, :ride), (1, :wait), (1, :stretch), (1, :wait)])
 }
 
 test "a ride forgets only its own stop's wait" {
-  expect retires([(1, :stall), (2, :ride), (each(1, 2), :stall)])
-  expect not retires([(1, :stall), (1, :ride), (2, :stall)])
+  expect retires([(1, :wait), (2, :ride), (each(1, 2), :wait)])
+  expect not retires([(1, :wait), (1, :ride), (2, :wait)])
 }
 
 test "a ride doesn't bring retired words back" {
-  expect retires([(1, :stall), (1, :stall), (1, :ride)])
+  expect retires([(1, :wait), (1, :wait), (1, :ride)])
 }
