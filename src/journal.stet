@@ -33,10 +33,15 @@ pub data Entry {
   event: Event,
   stop: StopId,
   step: Step,
-  rides_left: RideCount? = none,  // after a ride that left its stop unfinished
+
+  // This is set just for an early ride, so ask `is_early_ride`. Nothing reads the number, which
+  // stays because the file has always held it.
+  rides_left: RideCount? = none,
 }
 
 pub fn Entry.is_report(self) -> Bool { @event is :report(_) }
+
+// An early ride is one that left its stop unfinished. The story sums them up as "the regular run".
 pub fn Entry.is_early_ride(self) -> Bool { @event is :report(:ride) and @rides_left is not none }
 
 // The journal's suggestion. It's asked about on the first visit after the day it was written.
@@ -57,14 +62,14 @@ pub type Journal {
   claim every entry in @log {
     stop = @roads.stops[entry.stop]
     entry.event is not :report(:ride)
-      or if entry.is_early_ride() { stop.run is not none } else { stop.status is :reached }
+      or if entry.is_early_ride() { stop.marking is not none } else { stop.status is :reached }
   }
 
   claim drops_are_kept(@roads.stops, @log)
 
   // A marked stop has had exactly the rides that were reported to it.
   claim every id, stop in @roads.stops {
-    if stop.run is some(run) { run.rides == @log.count(entry => is_ride_to(entry, id)) }
+    if stop.marking is some(marking) { marking.rides == @log.count(entry => is_ride_to(entry, id)) }
   }
 
   // The retired words are exactly those that the log says got two waits.
@@ -164,7 +169,7 @@ pub fn Journal.mark(edit self, id: StopId, wanted: RideCount, today: Date) {
   require @roads.is_ahead(id), not @roads.is_destination(id), @roads.rides_so_far(id) <= wanted
   claim @log
     == old @log + [Entry { date: today, event: :marked(wanted), stop: id, step: @step(id) }]
-  claim @roads.stops[id].run?.wanted == wanted
+  claim @roads.stops[id].marking?.wanted == wanted
   claim @roads.stops[id].status is :reached or @sign == old @sign
 
   @log.push(Entry { date: today, event: :marked(wanted), stop: id, step: @step(id) })
@@ -202,7 +207,7 @@ pub fn Journal.report(edit self, id: StopId, outcome: Outcome, today: Date) {
   claim (@roads.stops[id].status is :reached) == (outcome is :ride and not is_early)
   claim outcome is :ride or @roads == old @roads
 
-  // A ride that leaves the sign's stop unfinished is the day's answer.
+  // An early ride to the sign's stop is the day's answer.
   claim if is_early and (old @sign)?.stop == id {
     @sign == Sign { stop: id, written: today }
   } else {
@@ -232,9 +237,11 @@ pub fn Journal.report(edit self, id: StopId, outcome: Outcome, today: Date) {
   }
 
   step = copy @step(id)
-  rides_left = if outcome is :ride { @roads.ride(id) } else { none }
-  @log.push(Entry { date: today, event: :report(outcome), stop: id, step, rides_left })
-  keeps_the_sign = rides_left is not none and @sign?.stop == id
+  if outcome is :ride { @roads.ride(id) }
+  rides_left = if outcome is :ride { @roads.rides_left(id) } else { none }
+  entry = Entry { date: today, event: :report(outcome), stop: id, step, rides_left }
+  keeps_the_sign = entry.is_early_ride() and @sign?.stop == id
+  @log.push(entry)
   match outcome {
     :ride if keeps_the_sign => @sign = Sign { stop: id, written: today }
     :ride => @sign = if_still_clear(@sign, @roads)
@@ -271,8 +278,8 @@ pub spec fn is_reopened_from(log: [Entry], start: Size, id: StopId) -> Bool {
 
 // How many rides a stop would still need after its next one, unless that would reach it.
 pub spec fn rides_left_after_one(book: Journal, id: StopId) -> RideCount? {
-  run = try (try book.roads.stops.get(id)).run
-  RideCount.of(run.wanted - run.rides - 1)
+  marking = try (try book.roads.stops.get(id)).marking
+  RideCount.of(marking.wanted - marking.rides - 1)
 }
 
 // The entry that a report adds to this journal.
@@ -339,12 +346,16 @@ pub proof fn sign_is_never_toward_a_closed_stop(journal: Journal, sign: Sign, at
 }
 
 // By the writer's own reports, a marked stop has no ride too many, and is reached by the last.
-pub proof fn marked_stop_is_reached_by_its_rides(journal: Journal, id: StopId, run: roads.Run) {
-  require journal.roads.has(id), journal.roads.stops[id].run == run
+pub proof fn marked_stop_is_reached_by_its_rides(
+  journal: Journal,
+  id: StopId,
+  marking: roads.Marking,
+) {
+  require journal.roads.has(id), journal.roads.stops[id].marking == marking
 
   spec reported = journal.log.count(entry => entry.event is :report(:ride) and entry.stop == id)
-  claim reported <= run.wanted
-  claim (journal.roads.stops[id].status is :reached) == (reported == run.wanted)
+  claim reported <= marking.wanted
+  claim (journal.roads.stops[id].status is :reached) == (reported == marking.wanted)
 }
 
 // Words that got two waits on a stop, with no ride to it in between, aren't on the sign.

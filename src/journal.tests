@@ -149,14 +149,14 @@ test "an early ride takes down a sign that's before its stop, and leaves any oth
   expect journal.sign is none and journal.can_offer(other)
 }
 
-test "rewording keeps a stop's run, and a detour has none" {
+test "rewording keeps a stop's marking, and a detour has none" {
   var journal = sample()
   journal.mark(1, 3, day(0))
   journal.report(1, :ride, day(1))
   journal.reword(1, a_step("Write a line"), day(1))
   detour = journal.add_detour(1, a_step("Dictate a page"), day(1))
-  expect journal.roads.stops[1].run == roads.Run { rides: 1, wanted: 3 }
-  expect journal.roads.stops[detour].run is none
+  expect journal.roads.stops[1].marking == roads.Marking { rides: 1, wanted: 3 }
+  expect journal.roads.stops[detour].marking is none
 }
 
 // --- Reopening

@@ -15,14 +15,22 @@ pub const most_rides = 999
 pub type RideCount = Int where 1 <= it <= most_rides
 
 // How many rides a marked stop has had, and how many it takes in all.
-pub data Run { rides: Size, wanted: RideCount }
+pub data Marking { rides: Size, wanted: RideCount }
 
-// A stop that was never marked has no run, and takes one ride.
-pub data Stop { step: Step, toward: StopId? = none, status: Status = :ahead, run: Run? = none }
+// A stop that was never marked takes one ride.
+pub data Stop {
+  step: Step,
+  toward: StopId? = none,
+  status: Status = :ahead,
+  marking: Marking? = none,
+}
 
-// The stop's run, while it's marked for more than one ride.
-pub fn Stop.long_run(self) -> Run? {
-  if @run is some(run) and run.wanted > 1 { run } else { none }
+// The file keeps the name that it has always had for a marking.
+pub Stop is Json { marking as "run" }
+
+// A marking for one ride isn't shown, since any stop takes that.
+pub fn Stop.marking_for_several(self) -> Marking? {
+  if @marking is some(marking) and marking.wanted > 1 { marking } else { none }
 }
 
 pub type Roads { pub readonly stops: List<Stop> = [] }
@@ -36,10 +44,10 @@ pub type Roads { pub readonly stops: List<Stop> = [] }
   // A marked stop is no destination, has no ride too many, and is reached just when it has them
   // all.
   claim every stop in @stops {
-    if stop.run is some(run) {
+    if stop.marking is some(marking) {
       stop.toward is not none
-        and run.rides <= run.wanted
-        and (stop.status is :reached) == (run.rides == run.wanted)
+        and marking.rides <= marking.wanted
+        and (stop.status is :reached) == (marking.rides == marking.wanted)
     }
   }
 
@@ -66,7 +74,13 @@ pub fn Roads.can_reopen(self, id: StopId) -> Bool {
 }
 
 // Counts the rides to a stop that's still ahead.
-pub fn Roads.rides_so_far(self, id: StopId) -> Size { @stops[id].run?.rides else 0 }
+pub fn Roads.rides_so_far(self, id: StopId) -> Size { @stops[id].marking?.rides else 0 }
+
+// How many more rides a marked stop takes, unless it has had them all.
+pub fn Roads.rides_left(self, id: StopId) -> RideCount? {
+  marking = try @stops[id].marking
+  RideCount.of(marking.wanted - marking.rides)
+}
 
 pub fn Roads.last_clear(self) -> StopId? {
   for id in reverse 0..@stops.size {
@@ -116,7 +130,7 @@ pub fn Roads.reword(edit self, id: StopId, take step: Step) {
 // Sets how many rides a stop takes in all. If it has had that many, it's reached.
 pub fn Roads.mark(edit self, id: StopId, wanted: RideCount) {
   require @is_ahead(id), not @is_destination(id), @rides_so_far(id) <= wanted
-  claim @stops[id].run == Run { rides: old @rides_so_far(id), wanted }
+  claim @stops[id].marking == Marking { rides: old @rides_so_far(id), wanted }
   claim only_passes_others(old @stops, @stops, id)
 
   rides = @rides_so_far(id)
@@ -125,23 +139,22 @@ pub fn Roads.mark(edit self, id: StopId, wanted: RideCount) {
     @stops[id].status = :reached
   }
 
-  @stops[id].run = Run { rides, wanted }
+  @stops[id].marking = Marking { rides, wanted }
 }
 
-// Counts a ride to a stop, and returns how many more it needs, unless it's now reached.
-pub fn Roads.ride(edit self, id: StopId) -> RideCount? {
+// Counts a ride to a stop, which reaches it unless it's marked for more.
+pub fn Roads.ride(edit self, id: StopId) {
   require @is_ahead(id)
-  claim if result is none { @stops[id].status is :reached } else { @is_clear(id) }
+  claim if @rides_left(id) is none { @stops[id].status is :reached } else { @is_clear(id) }
   claim only_passes_others(old @stops, @stops, id)
 
   @pass_stops_before(id)
-  if edit @stops[id].run is some(run) {
-    run.rides += 1
-    if run.rides < run.wanted { return run.wanted - run.rides }
+  if edit @stops[id].marking is some(marking) {
+    marking.rides += 1
+    if marking.rides < marking.wanted { return }
   }
 
   @stops[id].status = :reached
-  none
 }
 
 pub fn Roads.drop(edit self, id: StopId) {

@@ -26,13 +26,13 @@ test "only the near end of each road is clear" {
 
 test "reaching a stop clears the way to the next" {
   var roads = sample()
-  expect roads.ride(2) is none
-  expect roads.clear_stops() == [1, 3, 4]
+  roads.ride(2)
+  expect roads.rides_left(2) is none and roads.clear_stops() == [1, 3, 4]
 }
 
 test "dropping a destination closes its unfinished stops, and no others" {
   var roads = sample()
-  _ = roads.ride(3)
+  roads.ride(3)
   roads.drop(0)
   expect roads.stops.map(stop => stop.status) == [:dropped, :passed, :passed, :reached, :ahead]
 }
@@ -40,8 +40,13 @@ test "dropping a destination closes its unfinished stops, and no others" {
 test "a marked stop is reached by its last ride, and the way beyond it waits until then" {
   var roads = sample()
   roads.mark(2, 3)
-  expect roads.ride(2) == 2 and roads.ride(2) == 1 and roads.clear_stops() == [2, 3, 4]
-  expect roads.ride(2) is none and roads.clear_stops() == [1, 3, 4]
+  for left in [2, 1] {
+    roads.ride(2)
+    expect roads.rides_left(2) == left and roads.clear_stops() == [2, 3, 4]
+  }
+
+  roads.ride(2)
+  expect roads.rides_left(2) is none and roads.clear_stops() == [1, 3, 4]
 }
 
 test "an early ride closes the stops before its own, and marking doesn't" {
@@ -49,14 +54,14 @@ test "an early ride closes the stops before its own, and marking doesn't" {
   _ = roads.add(Step { words: "a stop", distance: :hour }, 2)
   roads.mark(1, 2)
   expect roads.clear_stops() == [3, 4, 5]
-  _ = roads.ride(1)
+  roads.ride(1)
   expect roads.stops.map(stop => stop.status) == [:ahead, :ahead, :passed, :ahead, :ahead, :passed]
 }
 
 test "marking a stop for the rides that it has had reaches it, and closes those before it" {
   var roads = sample()
   roads.mark(3, 5)
-  _ = roads.ride(3)
+  roads.ride(3)
   before = roads.add(Step { words: "a stop", distance: :hour }, 3)
   roads.mark(3, 1)
   expect roads.stops[3].status == :reached and roads.stops[before].status == :passed
@@ -73,17 +78,17 @@ test "a closed road is reopened a stop at a time, from its far end" {
 
 test "a stop that's unfinished, reached or on the way to a reached one can't be reopened" {
   var roads = sample()
-  _ = roads.ride(1)
+  roads.ride(1)
   expect not roads.can_reopen(each(-1..=5))
 }
 
-test "a saved map whose run doesn't fit its stop is refused" {
+test "a saved map whose marking doesn't fit its stop is refused" {
   var roads = sample()
   roads.mark(2, 3)
   saved = json.encode(roads)
   expect json.try_decode<Roads>(saved) == roads
-  run = each(`3,"wanted":3`, `4,"wanted":3`, `-1,"wanted":3`, `0,"wanted":1000`)
-  expect json.try_decode<Roads>(saved.replace(`0,"wanted":3`, run)) is none
+  marking = each(`3,"wanted":3`, `4,"wanted":3`, `-1,"wanted":3`, `0,"wanted":1000`)
+  expect json.try_decode<Roads>(saved.replace(`0,"wanted":3`, marking)) is none
 }
 
 test "a saved map whose roads run in a circle is refused" {

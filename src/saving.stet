@@ -27,7 +27,7 @@ pub Journal is StandIn {
 fn restore(take saved: Saved) -> Journal? {
   Saved { roads: map, log, sign, .. } = take saved
   if not log.all(entry => entry.fits(map)) { return none }
-  if not (drops_match(map, log) and runs_match(map, log)) { return none }
+  if not (drops_match(map, log) and markings_match(map, log)) { return none }
   if sign is some(held) and not map.is_clear(held.stop) { return none }
 
   // A sign whose words turn out to be retired comes down, and the journal is still good.
@@ -39,7 +39,7 @@ fn restore(take saved: Saved) -> Journal? {
 fn Entry.fits(self, map: Roads) -> Bool {
   stop = map.stops.get(@stop) else return false
   match @event {
-    :report(:ride) if @is_early_ride() => stop.run is not none
+    :report(:ride) if @is_early_ride() => stop.marking is not none
     :report(:ride) => stop.status is :reached
     else => true
   }
@@ -62,9 +62,9 @@ fn drops_match(map: Roads, log: [Entry]) -> Bool {
 }
 
 // Whether each marked stop has had just the rides that the log has for it.
-fn runs_match(map: Roads, log: [Entry]) -> Bool {
+fn markings_match(map: Roads, log: [Entry]) -> Bool {
   claim result == every id, stop in map.stops {
-    if stop.run is some(run) { run.rides == log.count(entry => is_ride_to(entry, id)) }
+    if stop.marking is some(marking) { marking.rides == log.count(entry => is_ride_to(entry, id)) }
   }
 
   var rides = List.filled(map.stops.size, 0)
@@ -77,7 +77,7 @@ fn runs_match(map: Roads, log: [Entry]) -> Bool {
   }
 
   for id, stop in map.stops {
-    if stop.run is some(run) and run.rides != rides[id] { return false }
+    if stop.marking is some(marking) and marking.rides != rides[id] { return false }
   }
 
   true

@@ -51,7 +51,7 @@ fn chapter(book: Journal, week: Week, quiet_days: Int) -> Text {
     last_told = entry.date
   }
 
-  for (_, rides) in week.regular_runs() {
+  for (_, rides) in week.early_rides_by_stop() {
     place = rides[rides.size - 1].step.quoted()
     sentences.push("The regular run to {place} gave you {rides.size.with_noun("ride", "rides")}.")
   }

@@ -305,12 +305,13 @@ const consolations: List<Text> = [
 
 const cheers: List<Text> = ["That's a ride!", "Hop in!", "Brake lights, and a door swings open!"]
 
-// Follows a ride that left its stop unfinished. If that was on the sign, other steps get a turn.
+// Follows an early ride. If its stop was on the sign, other steps get a turn.
 fn Talk.ride_on(edit self, id: StopId) {
   claim (old @book).sign?.stop == id or only_fills_the_sign(old @book, @book)
 
-  run = @book.roads.stops[id].run else panic("only a marked stop is still ahead after a ride")
-  @said.say("That's ride {run.rides} of {run.wanted} to {@quoted(id)}.")
+  marking =
+    @book.roads.stops[id].marking else panic("only a marked stop is still ahead after a ride")
+  @said.say("That's ride {marking.rides} of {marking.wanted} to {@quoted(id)}.")
   if @book.sign?.stop == id {
     if pace.choose(@book, in_place_of: id) is some(other) { @book.hold(other, @today) }
     @show_sign()
@@ -450,8 +451,8 @@ fn Talk.show_sign(edit self) {
   if destination == held.stop { return @said.say("That's the destination itself.") }
 
   var caption = "That's {offered.effort()}, on the way to {@quoted(destination)}."
-  if @book.roads.stops[held.stop].long_run() is some(run) {
-    caption.add(" Ride {run.rides + 1} of {run.wanted} is next.")
+  if @book.roads.stops[held.stop].marking_for_several() is some(marking) {
+    caption.add(" Ride {marking.rides + 1} of {marking.wanted} is next.")
   }
 
   @said.say(caption)
@@ -468,7 +469,7 @@ spec fn only_fills_the_sign(was: Journal, now: Journal) -> Bool {
   now.roads == was.roads and (was.sign is none or now.sign == was.sign)
 }
 
-// The log has gained a ride to the stop that was on the sign, which left it unfinished.
+// The log has gained an early ride to the stop that was on the sign.
 spec fn rides_the_sign(was: Journal, now: Journal) -> Bool {
   now.log.size == was.log.size + 1
     and now.log.last() is some(entry)

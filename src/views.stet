@@ -47,7 +47,10 @@ fn map_row(book: Journal, id: StopId, depth: Int) -> Text {
   }
 
   if stop.status is :ahead and book.is_retired(stop.step.words) { notes.push("off the sign") }
-  if stop.long_run() is some(run) { notes.push("{run.rides} of {run.wanted} rides") }
+  if stop.marking_for_several() is some(marking) {
+    notes.push("{marking.rides} of {marking.wanted} rides")
+  }
+
   row = "{"  ".repeat(min(depth, deepest_indent))}[{mark}] {id + 1}. {stop.step.words}"
   if notes.is_empty() { row } else { "{row} ({notes.join("; ")})" }
 }

@@ -59,8 +59,8 @@ pub fn of(log: [Entry]) -> List<Week> {
   weeks
 }
 
-// Gathers the rides that left their stop unfinished, by stop, in the order of the map's numbers.
-pub fn Week.regular_runs(self) -> List<(StopId, List<Entry>)> {
+// Gathers the early rides by stop, in the order of the map's numbers.
+pub fn Week.early_rides_by_stop(self) -> List<(StopId, List<Entry>)> {
   claim every (stop, rides) in result {
     not rides.is_empty()
       and rides
