@@ -6,8 +6,9 @@ import time { Date }
 import ./roads {
   RideCount, Roads, StopId, comes_before, keeps_the_past, leads_somewhere_wanted, reopens_only,
 }
+import ./step { Step }
 import ./waits { is_ride_to, wait_still_counts, waited_twice }
-import ./step { Step, key_of }
+import ./words { key_of }
 
 pub type Outcome =
   | ride     // "yes" or `did`: the step was taken

@@ -1,5 +1,5 @@
 import random
-import ./step { tidy }
+import ./words { tidy }
 
 // Returns the rows of words on the cardboard, once it has checked that the box is straight and
 // fits.

@@ -1,6 +1,7 @@
 // Works out what a typed line means.
 import ./journal { Outcome }
-import ./step { Distance, Kind, key_of, without_closing_marks }
+import ./step { Distance, Kind }
+import ./words { key_of, without_closing_marks }
 
 pub table Verb | purpose: Str {
   hope         | "write a new destination"

@@ -1,5 +1,5 @@
 import ./helpers { a_step, day, try_out }
-import ./step { tidy }
+import ./words { tidy }
 
 fn told(book: Journal, on: Int) -> Text {
   var said = Page.new()

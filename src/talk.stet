@@ -7,10 +7,11 @@ import ./pace { Pace }
 import ./page { Page }
 import ./reply { Action, Verb }
 import ./roads { RideCount, StopId, keeps_the_past, most_rides, reopens_only }
-import ./waits { waited_twice }
-import ./step { Distance, Kind, Step, tidy }
+import ./step { Distance, Kind, Step }
 import ./story
 import ./views
+import ./waits { waited_twice }
+import ./words { tidy }
 
 // Who brought a question up: the writer, by a command, or the traveler.
 type Opener = writer | traveler

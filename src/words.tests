@@ -1,28 +1,24 @@
-// The ways to write an amount with two runs of digits. No two of them mean the same.
-fn amounts(first: u8, second: u8) -> List<Text> {
-  [
-    "{first}{second}",
-    "{first}.{second}",
-    "{first}-{second}",
-    "{first}/{second}",
-    "{first}:{second}",
-    "{first},{second % 100}",
-    ".{first}{second}",
-  ]
+fn chars_with(property: Str) -> List<Char> {
+  bounds = unicode.property_ranges(property) else panic("Unicode has no such property")
+  var chars = List<Char>()
+  for range in bounds.chunks(2) {
+    for code in range[0]..=range[1] { chars.push(Char.of(u32(code)) else panic("a surrogate")) }
+  }
+
+  chars
 }
 
-test "a different amount makes a different step" (first: u8, second: u8) {
-  steps = amounts(first, second).map(amount => "Read {amount} pages")
-  expect Set.of(steps.map(words => key_of(words))).size == steps.size
+expect tidy(" a\t\u{1b}b  c\r") == "a b c"
+
+// --- Spacing and punctuation
+
+test "case, spacing and punctuation don't make a new step" {
+  expect key_of(each("call  SAM!", "\"Call Sam\"…", "call-sam", "Call\u{200b} Sam"))
+    == key_of("Call Sam")
+  expect key_of("CAFE\u{301}") == key_of("café")
 }
 
-test "the same amount is the same step, however it's typed" (thousands: u32, low: u8, high: u8) {
-  amount = 1000 * Int(thousands) + Int(low)
-  expect key_of("Save {amount.with_commas()}.") == key_of("Save {amount}")
-  expect key_of("Read {low} – {high}") == key_of("Read {low}-{high}")
-  expect key_of("Scene {low}: {high} lines") == key_of("Scene {low} ({high} lines)")
-  expect key_of("Read p.{low}") == key_of("Read p {low}")
-}
+expect key_of("?!") == ""
 
 test "no mark of punctuation in any script makes a new step, unless it stands for a word" {
   bounds = unicode.category_ranges("P") else panic("Unicode has a category for punctuation")
@@ -35,15 +31,7 @@ test "no mark of punctuation in any script makes a new step, unless it stands fo
   }
 }
 
-fn chars_with(property: Str) -> List<Char> {
-  bounds = unicode.property_ranges(property) else panic("Unicode has no such property")
-  var chars = List<Char>()
-  for range in bounds.chunks(2) {
-    for code in range[0]..=range[1] { chars.push(Char.of(u32(code)) else panic("a surrogate")) }
-  }
-
-  chars
-}
+// --- Letters
 
 // The cardboard is in capitals, so words that look the same on it have to be the same step.
 test "no letter of any script makes a new step in another case, with or without an accent" {
@@ -80,6 +68,36 @@ test "a Greek letter is the same without its accents, and is no other letter" {
 
 test "an iota below a letter is the letter that its capitals spell out" {
   expect key_of("ᾠδή") == key_of("ΩΙΔΗ")
+}
+
+// --- Numbers
+
+expect key_of("Write 1 page") != key_of("Write 2 pages")
+
+// The ways to write an amount with two runs of digits. No two of them mean the same.
+fn amounts(first: u8, second: u8) -> List<Text> {
+  [
+    "{first}{second}",
+    "{first}.{second}",
+    "{first}-{second}",
+    "{first}/{second}",
+    "{first}:{second}",
+    "{first},{second % 100}",
+    ".{first}{second}",
+  ]
+}
+
+test "a different amount makes a different step" (first: u8, second: u8) {
+  steps = amounts(first, second).map(amount => "Read {amount} pages")
+  expect Set.of(steps.map(words => key_of(words))).size == steps.size
+}
+
+test "the same amount is the same step, however it's typed" (thousands: u32, low: u8, high: u8) {
+  amount = 1000 * Int(thousands) + Int(low)
+  expect key_of("Save {amount.with_commas()}.") == key_of("Save {amount}")
+  expect key_of("Read {low} – {high}") == key_of("Read {low}-{high}")
+  expect key_of("Scene {low}: {high} lines") == key_of("Scene {low} ({high} lines)")
+  expect key_of("Read p.{low}") == key_of("Read p {low}")
 }
 
 test "a point before a digit is part of the number, unless it follows a letter or a point" {
