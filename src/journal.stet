@@ -118,6 +118,18 @@ pub fn Journal.can_offer(self, id: StopId) -> Bool {
   @roads.is_clear(id) and not @is_retired(@step(id).words)
 }
 
+pub fn Journal.stops_to_offer(self) -> List<StopId> {
+  claim every id in result { @can_offer(id) }
+  claim every id in 0..@roads.stops.size { not @can_offer(id) or result.has(id) }
+
+  var ids = List<StopId>()
+  for id in 0..@roads.stops.size {
+    if @can_offer(id) { ids.push(id) }
+  }
+
+  ids
+}
+
 // The stop to ask about today. A sign dated in the future is asked about too, so that one visit
 // with a wrong clock doesn't hold the journal up.
 pub fn Journal.due(self, today: Date) -> StopId? {

@@ -108,81 +108,22 @@ fn Pace.appeal(self, candidate: Step) -> Int {
   @distance_chance(candidate.distance) * @kind_chance(candidate.kind) / (1 + 2 * off_aim)
 }
 
-// Returns the stop that suits the writer best. A tie goes to the one that was written last. A stop
-// with more rides to come gives its turn to whichever other has gone longest without a report, and
-// never to a destination.
-pub fn choose(book: Journal, in_place_of: StopId? = none) -> StopId? {
-  claim if result is some(id) {
-    book.can_offer(id) and may_have_the_turn(book, id, in_place_of)
-  }
-
+// Returns the stop for the next sign, out of all that can be offered.
+pub fn choose(book: Journal) -> StopId? {
+  claim if result is some(id) { book.can_offer(id) }
   claim if result is none {
-    every id in 0..book.roads.stops.size {
-      not (book.can_offer(id) and may_have_the_turn(book, id, in_place_of))
-    }
+    every id in 0..book.roads.stops.size { not book.can_offer(id) }
   }
 
-  // The turn never goes to a step while another that could have it has gone longer with no report.
-  claim if in_place_of is not none and result is some(id) {
-    every other in 0..book.roads.stops.size {
-      if book.can_offer(other) and may_have_the_turn(book, other, in_place_of) {
-        not was_reported_since(book.log, id, other)
-      }
-    }
-  }
+  favorite(book, book.stops_to_offer())
+}
+
+// Returns whichever of these stops suits the writer best. A tie goes to the newest.
+pub fn favorite(book: Journal, among: [StopId]) -> StopId? {
+  claim if result is some(id) { among.has(id) } else { among.is_empty() }
 
   learned = Pace.of(book)
-  last_report = last_reports(book)
-  var best: StopId? = none, best_rank = (0, 0)
-  for id in 0..book.roads.stops.size {
-    invariant if in_place_of is not none and best is some(leader) {
-      best_rank.0 == -last_report[leader] and every other in 0..id {
-        if book.can_offer(other) and may_have_the_turn(book, other, in_place_of) {
-          last_report[leader] <= last_report[other]
-        }
-      }
-    }
-
-    if not book.can_offer(id) { continue }
-    if in_place_of is some(ridden) and (id == ridden or book.roads.is_destination(id)) { continue }
-    priority = if in_place_of is none { 0 } else { -last_report[id] }
-    rank = (priority, learned.appeal(book.step(id)))
-    if best is none or rank >= best_rank { (best, best_rank) = (id, rank) }
-  }
-
-  best
-}
-
-// Returns the position in the log of each stop's last report, or -1 if it has had none.
-fn last_reports(book: Journal) -> List<Int> {
-  claim result.size == book.roads.stops.size
-  claim every id, last in result {
-    (last == -1 or (0 <= last < book.log.size and is_report_on(book.log[last], id)))
-      and every later in last + 1..book.log.size { not is_report_on(book.log[later], id) }
-  }
-
-  var positions = List.filled(book.roads.stops.size, -1)
-  for at, entry in book.log {
-    if entry.is_report() { positions[entry.stop] = at }
-  }
-
-  positions
-}
-
-spec fn may_have_the_turn(book: Journal, id: StopId, in_place_of: StopId?) -> Bool {
-  in_place_of is none or (in_place_of != id and book.roads.stops[id].toward is not none)
-}
-
-// This stop has a report that comes after all of the other's, if it has any.
-spec fn was_reported_since(log: [Entry], id: StopId, other: StopId) -> Bool {
-  any at in 0..log.size {
-    is_report_on(log[at], id)
-      and every later in at..log.size { not is_report_on(log[later], other) }
-  }
-}
-
-spec fn is_report_on(entry: Entry, id: StopId) -> Bool {
-  entry.event is :report(_) and entry.stop == id
+  among.max_by(id => (learned.appeal(book.step(id)), id))
 }
 
 // A "no" to a destination never makes the journal aim farther.

@@ -9,6 +9,7 @@ import ./reply { Action, Verb }
 import ./roads { RideCount, StopId, keeps_the_past, most_rides, reopens_only }
 import ./step { Distance, Kind, Step }
 import ./story
+import ./turns
 import ./views
 import ./waits { waited_twice }
 import ./words { tidy }
@@ -314,7 +315,7 @@ fn Talk.ride_on(edit self, id: StopId) {
     @book.roads.stops[id].marking else panic("only a marked stop is still ahead after a ride")
   @said.say("That's ride {marking.rides} of {marking.wanted} to {@quoted(id)}.")
   if @book.sign?.stop == id {
-    if pace.choose(@book, in_place_of: id) is some(other) { @book.hold(other, @today) }
+    if turns.next_after(@book, id) is some(other) { @book.hold(other, @today) }
     @show_sign()
   }
 
