@@ -73,20 +73,21 @@ pub fn Pace.best_kind(self) -> Kind? {
     .max_by(kind => @kind_chance(kind))
 }
 
-// The distance to try next. A wait on a destination can only bring it nearer.
+// The distance to try next.
 pub fn Pace.aim(self) -> Distance {
   by_steps = @aim_by_steps()
   if not @was_hope_too_far { return by_steps }
-  by_hope = @aim_after_wait(:longer)
-  if by_hope.is_beyond(by_steps) { by_steps } else { by_hope }
+
+  // A destination has no size to aim nearer than, so only the limit for any wait applies.
+  by_steps.at_most(@farthest_after_a_wait())
 }
 
-// Leans nearer after a wait, and farther after a ride.
+// Aims nearer than the last step after a wait, and farther after a ride.
 fn Pace.aim_by_steps(self) -> Distance {
   last = @recent.last() else return :minutes
   tried = last.step.distance
   match last.event {
-    :report(:wait) => @aim_after_wait(tried)
+    :report(:wait) => (tried.nearer() else tried).at_most(@farthest_after_a_wait())
     :report(:ride) => {
       farther = tried.farther() else return tried
       if @stride() is some(usual) and usual.is_beyond(tried) { return usual }
@@ -96,11 +97,8 @@ fn Pace.aim_by_steps(self) -> Distance {
   }
 }
 
-fn Pace.aim_after_wait(self, tried: Distance) -> Distance {
-  nearer = tried.nearer() else return tried
-  usual = @stride() else Distance.hour
-  if nearer.is_beyond(usual) { usual } else { nearer }
-}
+// Someone who has just waited isn't asked for more than their stride, and never for days or weeks.
+fn Pace.farthest_after_a_wait(self) -> Distance { (@stride() else Distance.hour).at_most(:day) }
 
 // Chances alone would always favor the smallest step, so being far from the aim counts heavily.
 fn Pace.appeal(self, candidate: Step) -> Int {

@@ -65,6 +65,13 @@ test "someone who has had no ride yet isn't asked for more than an hour" {
   expect chosen_distance(book) == :hour
 }
 
+test "a wait aims nearer than its step, even if that's farther than the aim before" {
+  var book = hopeful()
+  expect Pace.of(book).aim() == :minutes
+  book.try_new_steps(1, :day, :make, :wait)
+  expect Pace.of(book).aim() == :hour
+}
+
 test "a wait on the destination itself aims back at the writer's stride" {
   var book = hopeful()
   book.try_new_steps(1, :hour, :make, :ride)

@@ -25,6 +25,10 @@ pub fn Distance.nearer(self) -> Distance? { Distance.all.get(Int(self) - 1) }
 pub fn Distance.farther(self) -> Distance? { Distance.all.get(Int(self) + 1) }
 pub fn Distance.is_beyond(self, other: Distance) -> Bool { Int(self) > Int(other) }
 
+pub fn Distance.at_most(self, limit: Distance) -> Distance {
+  if @is_beyond(limit) { limit } else { self }
+}
+
 pub fn Step.quoted(self) -> Text { "\"{@words}\"" }
 
 pub fn Step.effort(self) -> Text {
