@@ -1,9 +1,6 @@
 // What the writer can say at any point, in place of an answer.
 part of talk
 
-// Each change that can be taken back keeps a copy of the journal.
-const changes_to_remember = 20
-
 fn Talk.obey(edit self, verb: Verb) {
   claim verb is :undo or (@book.log == old @book.log and @book.roads == old @book.roads)
   claim verb is :undo or keeps_the_question(old @book, @book)
@@ -111,38 +108,24 @@ fn Talk.reopen(edit self, id: StopId) {
   @move_on()
 }
 
-fn Talk.remember(edit self, take book: Journal, question: Question) {
-  @earlier.push_back((book, question.restarted()))
-  if @earlier.size > changes_to_remember { _ = @earlier.pop_front() }
+fn Talk.answer_rides(edit self, id: StopId, line: Str) {
+  claim @book.sign == old @book.sign or @book.sign?.stop != old @book.sign?.stop
+
+  if reply.is_pass(line) { return @settle() }
+
+  fewest = max(@book.roads.rides_so_far(id), 1)
+  if line.to_int() is some(number) and fewest <= number <= most_rides { return @mark(id, number) }
+  @said.say("Give me a number from {fewest} to {most_rides}, or say skip.")
 }
 
-fn Talk.undo(edit self) {
-  if @question != @question.restarted() {
-    @question = @question.restarted()
-    return @said.say("Scratch that.")
+fn Talk.mark(edit self, id: StopId, wanted: RideCount) {
+  @book.mark(id, wanted, @today)
+  @said.say("Stop {id + 1} is marked for {wanted.with_noun("ride", "rides")}.")
+  if not @book.roads.is_ahead(id) {
+    @said.say("{@quoted(id)} is behind you.")
+    return @aim_farther(id)
   }
 
-  if @question.is_the_writers_own() {
-    @said.say("Scratch that.")
-    return @settle()
-  }
-
-  (book, question) = @earlier.pop_back() else return @said.say("There's nothing to take back.")
-  (@book, @question) = (book, question)
-  @said.say("Taken back.")
-  if @question is :nothing | :moved { @show_sign() }
-}
-
-// Goes back to the first of the questions about a step.
-fn Question.restarted(self) -> Question {
-  if self is :distance(purpose, _) | :kind(purpose, _, _) { :words(purpose) } else { self }
-}
-
-// Whether this is the first question after one of the writer's commands.
-fn Question.is_the_writers_own(self) -> Bool {
-  match self {
-    :words(:hope(opener) | :nearer(_, opener)) => opener is :writer
-    :words(:detour(_) | :reword(_)) | :rides(_) => true
-    :nothing | :moved | :distance(_, _) | :kind(_, _, _) => false
-  }
+  if @book.sign?.stop == id { @show_sign() }
+  @move_on()
 }

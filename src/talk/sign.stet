@@ -1,0 +1,51 @@
+// Keeps a sign up, and shows it.
+part of talk
+
+// Drops the question, apart from the day's report, and puts up a sign if there's none.
+fn Talk.settle(edit self) {
+  claim only_fills_the_sign(old @book, @book)
+
+  @question = if @book.due(@today) is none or @passed_on == @today { :nothing } else { :moved }
+  if @book.sign is none and pace.choose(@book) is some(id) {
+    @book.hold(id, @today)
+    @show_sign()
+  }
+}
+
+// Puts up a sign if there's none, and asks for whatever it would take if there's nothing to offer.
+fn Talk.move_on(edit self) {
+  claim only_fills_the_sign(old @book, @book)
+
+  @settle()
+  if @book.sign is not none { return }
+  retired = @book.roads.last_clear() else {
+    @question = :words(:hope(:traveler))
+    return
+  }
+
+  @said.say("{@quoted(retired)} is still ahead, but it won't go back on the sign in those words.")
+  @question = :words(:nearer(retired, :traveler))
+}
+
+fn Talk.show_sign(edit self) {
+  held = @book.sign else return @said.say("There's no sign up.")
+  offered = @book.step(held.stop)
+  @said.say(
+    if held.written == @today {
+      "Your sign for tomorrow:"
+    } else {
+      "Your sign from {page.date_in_words(held.written)}:"
+    }
+  )
+  @said.cardboard(offered.words)
+
+  destination = @book.roads.destination_of(held.stop)
+  if destination == held.stop { return @said.say("That's the destination itself.") }
+
+  var caption = "That's {offered.effort()}, on the way to {@quoted(destination)}."
+  if @book.roads.stops[held.stop].marking_for_several() is some(marking) {
+    caption.add(" Ride {marking.rides + 1} of {marking.wanted} is next.")
+  }
+
+  @said.say(caption)
+}

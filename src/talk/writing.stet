@@ -1,0 +1,49 @@
+// Takes a step from the writer: its words, and then its size and its kind.
+part of talk
+
+fn Talk.answer_words(edit self, purpose: Purpose, line: Str) {
+  // A bare yes or no is a reply to the question, and not the words of a step.
+  if reply.is_pass(line) or reply.outcome_of(line) is some(:wait) { return @settle() }
+  if reply.outcome_of(line) is not none { return @said.say("Put it in a few words for the sign.") }
+
+  if purpose is :hope(_) {
+    return @write(purpose, Step { words: line, distance: :longer })
+  }
+
+  if @book.is_retired(line) {
+    return @said.say("Those words have stood by the road twice already. Try different ones.")
+  }
+
+  if purpose is :reword(id) and @book.roads.is_destination(id) {
+    return @write(purpose, Step { ..@book.step(id), words: line })
+  }
+
+  @question = :distance(purpose, line)
+}
+
+fn Talk.write(edit self, purpose: Purpose, written: Step) {
+  match purpose {
+    :hope(_) => {
+      id = @book.add_hope(written, @today)
+      @said.say("That's on the map, and it's a long way. Drivers stop more for a nearer town.")
+      @question = :words(:nearer(id, :traveler))
+    }
+    :nearer(toward, _) => {
+      id = @book.add_nearer(toward, written, @today)
+      @said.say("That's on the map as stop {id + 1}.")
+      @move_on()
+    }
+    :detour(around) => {
+      id = @book.add_detour(around, written, @today)
+      @said.say("Another road it is. That's on the map as stop {id + 1}.")
+      @move_on()
+    }
+    :reword(id) => {
+      // allow(slow-guard): it reads one line of words, once.
+      @book.reword(id, written, @today)
+      @said.say("Stop {id + 1} now reads {@quoted(id)}.")
+      if @book.sign?.stop == id { @show_sign() }
+      @move_on()
+    }
+  }
+}
