@@ -48,7 +48,7 @@ pub fn Talk.begin(take book: Journal, today: Date) -> Talk {
   var talk = Talk { book, today }
   talk.greet()
   if talk.book.sign is not none { talk.show_sign() }
-  talk.move_on()
+  talk.return_to_sign_or_ask_for_step()
   talk.ask()
   talk
 }
@@ -133,7 +133,7 @@ pub fn Talk.end(edit self, today: Date) {
     @said.say("\"{words}\" was only half written, so it isn't on the map.")
   }
 
-  @settle()
+  @return_to_sign()
   @said.say("See you down the road.")
   (@question, @is_over) = (:nothing, true)
 }

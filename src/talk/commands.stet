@@ -53,7 +53,7 @@ fn Talk.act(edit self, action: Action, number: Int?) {
     :drop => {
       @book.drop(id, @today)
       @said.say("{@quoted(id)} is let go, with any stops that were still to come on the way to it.")
-      @move_on()
+      @return_to_sign_or_ask_for_step()
     }
     :reopen if status is :ahead => @said.say("{@quoted(id)} is still ahead.")
     :reopen => @reopen(id)
@@ -87,7 +87,7 @@ fn Talk.pick(edit self, id: StopId) {
 
   @book.hold(id, @today)
   @show_sign()
-  @settle()
+  @return_to_sign()
 }
 
 fn Talk.reopen(edit self, id: StopId) {
@@ -105,13 +105,13 @@ fn Talk.reopen(edit self, id: StopId) {
   @pick(id)
 
   // Retired words can't be picked, which may leave no sign up.
-  @move_on()
+  @return_to_sign_or_ask_for_step()
 }
 
 fn Talk.answer_rides(edit self, id: StopId, line: Str) {
   claim @book.sign == old @book.sign or @book.sign?.stop != old @book.sign?.stop
 
-  if reply.is_pass(line) { return @settle() }
+  if reply.is_pass(line) { return @return_to_sign() }
 
   fewest = max(@book.roads.rides_so_far(id), 1)
   if line.to_int() is some(number) and fewest <= number <= most_rides { return @mark(id, number) }
@@ -127,5 +127,5 @@ fn Talk.mark(edit self, id: StopId, wanted: RideCount) {
   }
 
   if @book.sign?.stop == id { @show_sign() }
-  @move_on()
+  @return_to_sign_or_ask_for_step()
 }

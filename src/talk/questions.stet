@@ -92,7 +92,7 @@ fn Talk.answer(edit self, line: Str) {
     :distance(purpose, words) => {
       if reply.is_pass(line) {
         @said.say("We'll leave that one unwritten.")
-        return @settle()
+        return @return_to_sign()
       }
 
       distance = reply.distance_of(line) else return @said.say("Give me a number, or say skip.")

@@ -15,7 +15,7 @@ fn Talk.answer_moved(edit self, line: Str) {
     @said.say("Then we'll just watch the road. Nothing is written down, and the sign stays up.")
   }
 
-  @settle()
+  @return_to_sign()
 }
 
 fn Talk.report(edit self, id: StopId, outcome: Outcome) {
@@ -34,7 +34,7 @@ fn Talk.report(edit self, id: StopId, outcome: Outcome) {
     :stretch => {
       @said.say("Part of the way is still road behind you. Keep the same sign up.")
       @show_sign()
-      @settle()
+      @return_to_sign()
     }
     :wait => {
       @said.say(
@@ -68,7 +68,7 @@ fn Talk.ride_on(edit self, id: StopId) {
     @show_sign()
   }
 
-  @move_on()
+  @return_to_sign_or_ask_for_step()
 }
 
 fn Talk.cheer(edit self, reached: StopId) {
@@ -84,11 +84,11 @@ const cheers: List<Text> = ["That's a ride!", "Hop in!", "Brake lights, and a do
 fn Talk.aim_farther(edit self, reached: StopId) {
   claim only_fills_the_sign(old @book, @book)
 
-  next = @book.roads.stops[reached].toward else return @move_on()
+  next = @book.roads.stops[reached].toward else return @return_to_sign_or_ask_for_step()
   is_too_far = @book.step(next).distance.is_beyond(Pace.of(@book).aim())
   if @book.roads.is_clear(next) and (is_too_far or not @book.can_offer(next)) {
     @question = :words(:nearer(next, :traveler))
   } else {
-    @move_on()
+    @return_to_sign_or_ask_for_step()
   }
 }

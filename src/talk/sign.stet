@@ -1,22 +1,20 @@
 // Keeps a sign up, and shows it.
 part of talk
 
-// Drops the question, apart from the day's report, and puts up a sign if there's none.
-fn Talk.settle(edit self) {
+// Leaves any other question for the day's, if that's due, and puts up a sign if there's none. It
+// never asks for a step, so this is how the writer gets away from being asked for one.
+fn Talk.return_to_sign(edit self) {
   claim only_fills_the_sign(old @book, @book)
 
   @question = if @book.due(@today) is none or @passed_on == @today { :nothing } else { :moved }
-  if @book.sign is none and pace.choose(@book) is some(id) {
-    @book.hold(id, @today)
-    @show_sign()
-  }
+  if @book.sign is none and pace.choose(@book) is some(id) { @put_up(id) }
 }
 
-// Puts up a sign if there's none, and asks for whatever it would take if there's nothing to offer.
-fn Talk.move_on(edit self) {
+// Does the same, but if no stop can go on the sign, asks for a step or a hope that could.
+fn Talk.return_to_sign_or_ask_for_step(edit self) {
   claim only_fills_the_sign(old @book, @book)
 
-  @settle()
+  @return_to_sign()
   if @book.sign is not none { return }
   retired = @book.roads.last_clear() else {
     @question = :words(:hope(:traveler))
@@ -25,6 +23,13 @@ fn Talk.move_on(edit self) {
 
   @said.say("{@quoted(retired)} is still ahead, but it won't go back on the sign in those words.")
   @question = :words(:nearer(retired, :traveler))
+}
+
+fn Talk.put_up(edit self, id: StopId) {
+  proved require @book.can_offer(id)
+
+  @book.hold(id, @today)
+  @show_sign()
 }
 
 fn Talk.show_sign(edit self) {

@@ -17,7 +17,7 @@ fn Talk.undo(edit self) {
 
   if @question.is_the_writers_own() {
     @said.say("Scratch that.")
-    return @settle()
+    return @return_to_sign()
   }
 
   (book, question) = @earlier.pop_back() else return @said.say("There's nothing to take back.")

@@ -3,7 +3,7 @@ part of talk
 
 fn Talk.answer_words(edit self, purpose: Purpose, line: Str) {
   // A bare yes or no is a reply to the question, and not the words of a step.
-  if reply.is_pass(line) or reply.outcome_of(line) is some(:wait) { return @settle() }
+  if reply.is_pass(line) or reply.outcome_of(line) is some(:wait) { return @return_to_sign() }
   if reply.outcome_of(line) is not none { return @said.say("Put it in a few words for the sign.") }
 
   if purpose is :hope(_) {
@@ -31,19 +31,19 @@ fn Talk.write(edit self, purpose: Purpose, written: Step) {
     :nearer(toward, _) => {
       id = @book.add_nearer(toward, written, @today)
       @said.say("That's on the map as stop {id + 1}.")
-      @move_on()
+      @return_to_sign_or_ask_for_step()
     }
     :detour(around) => {
       id = @book.add_detour(around, written, @today)
       @said.say("Another road it is. That's on the map as stop {id + 1}.")
-      @move_on()
+      @return_to_sign_or_ask_for_step()
     }
     :reword(id) => {
       // allow(slow-guard): it reads one line of words, once.
       @book.reword(id, written, @today)
       @said.say("Stop {id + 1} now reads {@quoted(id)}.")
       if @book.sign?.stop == id { @show_sign() }
-      @move_on()
+      @return_to_sign_or_ask_for_step()
     }
   }
 }
