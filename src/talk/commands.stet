@@ -45,16 +45,10 @@ fn Talk.act(edit self, action: Action, number: Int?) {
     :road if @book.roads.is_destination(id) => @question = :words(:nearer(id, :writer))
     :road => @question = :words(:detour(id))
     :reword => @question = :words(:reword(id))
-    :repeat if @book.roads.is_destination(id) =>
-      @said.say("A destination is reached once. Repeat a stop on the way to it.")
-    :repeat => @question = :rides(id)
+    :repeat => @repeat(id)
     :did => @report(id, :ride)
     :pick => @pick(id)
-    :drop => {
-      @book.drop(id, @today)
-      @said.say("{@quoted(id)} is let go, with any stops that were still to come on the way to it.")
-      @return_to_sign_or_ask_for_step()
-    }
+    :drop => @drop(id)
     :reopen if status is :ahead => @said.say("{@quoted(id)} is still ahead.")
     :reopen => @reopen(id)
   }
@@ -76,36 +70,12 @@ fn Talk.stop_meant(self, number: Int?) -> StopId? {
   }
 }
 
-fn Talk.pick(edit self, id: StopId) {
-  if not @book.roads.is_clear(id) {
-    return @said.say("There's an unfinished stop before {@quoted(id)}. Say map to see it.")
+fn Talk.repeat(edit self, id: StopId) {
+  if @book.roads.is_destination(id) {
+    return @said.say("A destination is reached once. Repeat a stop on the way to it.")
   }
 
-  if not @book.can_offer(id) {
-    return @said.say("{@quoted(id)} has stood by the road twice. Reword it, and it can go back up.")
-  }
-
-  @book.hold(id, @today)
-  @show_sign()
-  @return_to_sign()
-}
-
-fn Talk.reopen(edit self, id: StopId) {
-  claim takes_up(id, old @today, old @book, @book)
-
-  if not @book.roads.can_reopen(id) {
-    closed = @book.roads.closed_beyond(id)
-    way = "{@quoted(id)} is on the way to {@quoted(closed)}"
-    if @book.roads.can_reopen(closed) { return @said.say("{way}. Say reopen {closed + 1} first.") }
-    return @said.say("{way}, which you've reached, so it stays closed.")
-  }
-
-  @book.reopen(id, @today)
-  @said.say("{@quoted(id)} is back on the map.")
-  @pick(id)
-
-  // Retired words can't be picked, which may leave no sign up.
-  @return_to_sign_or_ask_for_step()
+  @question = :rides(id)
 }
 
 fn Talk.answer_rides(edit self, id: StopId, line: Str) {
@@ -127,5 +97,41 @@ fn Talk.mark(edit self, id: StopId, wanted: RideCount) {
   }
 
   if @book.sign?.stop == id { @show_sign() }
+  @return_to_sign_or_ask_for_step()
+}
+
+fn Talk.pick(edit self, id: StopId) {
+  if not @book.roads.is_clear(id) {
+    return @said.say("There's an unfinished stop before {@quoted(id)}. Say map to see it.")
+  }
+
+  if not @book.can_offer(id) { return @say_it_is_retired(id) }
+  @put_up(id)
+  @return_to_sign()
+}
+
+fn Talk.say_it_is_retired(edit self, id: StopId) {
+  @said.say("{@quoted(id)} has stood by the road twice. Reword it, and it can go back up.")
+}
+
+fn Talk.drop(edit self, id: StopId) {
+  @book.drop(id, @today)
+  @said.say("{@quoted(id)} is let go, with any stops that were still to come on the way to it.")
+  @return_to_sign_or_ask_for_step()
+}
+
+fn Talk.reopen(edit self, id: StopId) {
+  claim takes_up(id, old @today, old @book, @book)
+
+  if not @book.roads.can_reopen(id) {
+    closed = @book.roads.closed_beyond(id)
+    way = "{@quoted(id)} is on the way to {@quoted(closed)}"
+    if @book.roads.can_reopen(closed) { return @said.say("{way}. Say reopen {closed + 1} first.") }
+    return @said.say("{way}, which you've reached, so it stays closed.")
+  }
+
+  @book.reopen(id, @today)
+  @said.say("{@quoted(id)} is back on the map.")
+  if @book.can_offer(id) { @put_up(id) } else { @say_it_is_retired(id) }
   @return_to_sign_or_ask_for_step()
 }
