@@ -18,7 +18,7 @@ pub type Talk {
   pub readonly book: Journal,
   pub readonly is_over: Bool = false,
   today: Date,
-  question: Question = :nothing,
+  question: Question = from_traveler(:nothing),
   passed_on: Date? = none,                        // the day when the writer chose not to report
   earlier: Deque<(Journal, Question)> = Deque(),  // what undo goes back to, oldest first
   said: Page = Page.new(),
@@ -83,7 +83,7 @@ pub fn Talk.hear(edit self, typed: Str, today: Date) {
   }
 
   // An answer to the day's question is written down once, just as it was given.
-  claim if old @question is :moved and meant is none {
+  claim if old @question.topic is :moved and meant is none {
     takes_down(reply.outcome_of(said), today, old @book, @book)
   }
 
@@ -118,7 +118,7 @@ pub fn Talk.hear(edit self, typed: Str, today: Date) {
   if is_change { @remember(book, question) }
 
   // The date may have changed since the question was first asked.
-  if @question is :moved and @book.due(today) is none { @question = :nothing }
+  if @question.topic is :moved and @book.due(today) is none { @question = from_traveler(:nothing) }
   @ask()
 }
 
@@ -129,13 +129,13 @@ pub fn Talk.end(edit self, today: Date) {
   claim asks_nothing_new(old @book, @book, today)
 
   @today = today
-  if @question is :distance(_, words) | :kind(_, words, _) {
+  if @question.topic is :distance(_, words) | :kind(_, words, _) {
     @said.say("\"{words}\" was only half written, so it isn't on the map.")
   }
 
   @return_to_sign()
   @said.say("See you down the road.")
-  (@question, @is_over) = (:nothing, true)
+  (@question, @is_over) = (from_traveler(:nothing), true)
 }
 
 // Returns what has been said since the last call.

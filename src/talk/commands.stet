@@ -7,7 +7,7 @@ fn Talk.obey(edit self, verb: Verb) {
   claim verb is :undo or asks_nothing_new(old @book, @book, old @today)
 
   match verb {
-    :hope => @question = :words(:hope(:writer))
+    :hope => @question = from_writer(:words(:hope))
     :sign => @show_sign()
     :map => views.map(@book, edit @said)
     :story => story.tell(@book, @today, edit @said)
@@ -39,12 +39,12 @@ fn Talk.act(edit self, action: Action, number: Int?) {
   }
 
   match action {
-    :nearer => @question = :words(:nearer(id, :writer))
+    :nearer => @question = from_writer(:words(:nearer(id)))
 
     // Another road to a destination is just another stop on the way to it.
-    :road if @book.roads.is_destination(id) => @question = :words(:nearer(id, :writer))
-    :road => @question = :words(:detour(id))
-    :reword => @question = :words(:reword(id))
+    :road if @book.roads.is_destination(id) => @question = from_writer(:words(:nearer(id)))
+    :road => @question = from_writer(:words(:detour(id)))
+    :reword => @question = from_writer(:words(:reword(id)))
     :repeat => @repeat(id)
     :did => @report(id, :ride)
     :pick => @pick(id)
@@ -63,9 +63,9 @@ fn Talk.stop_meant(self, number: Int?) -> StopId? {
     return if 1 <= given <= @book.roads.stops.size { given - 1 } else { none }
   }
 
-  match @question.restarted() {
-    :words(:nearer(id, _) | :detour(id) | :reword(id)) | :rides(id) => id
-    :words(:hope(_)) => none
+  match @question.topic.restarted() {
+    :words(:nearer(id) | :detour(id) | :reword(id)) | :rides(id) => id
+    :words(:hope) => none
     else => @book.sign?.stop
   }
 }
@@ -75,7 +75,7 @@ fn Talk.repeat(edit self, id: StopId) {
     return @said.say("A destination is reached once. Repeat a stop on the way to it.")
   }
 
-  @question = :rides(id)
+  @question = from_writer(:rides(id))
 }
 
 fn Talk.answer_rides(edit self, id: StopId, line: Str) {

@@ -1,13 +1,10 @@
 // The question that the traveler is waiting on: how it's asked, and where its answer goes.
 part of talk
 
-// Who brought a question up: the writer, by a command, or the traveler.
-type Opener = writer | traveler
+// Why the writer is being asked to write a step.
+type Purpose = hope | nearer(StopId) | detour(StopId) | reword(StopId)
 
-// Why the writer is being asked to write a step. The traveler never brings up the last two.
-type Purpose = hope(Opener) | nearer(StopId, Opener) | detour(StopId) | reword(StopId)
-
-type Question =
+type Topic =
   | nothing
   | moved  // about the sign that's due
   | words(Purpose)
@@ -15,22 +12,36 @@ type Question =
   | kind(Purpose, Text, Distance)
   | rides(StopId)
 
+// Who brought a question up: the writer, by a command, or the traveler.
+type Opener = writer | traveler
+
+type Question { topic: Topic, opener: Opener }
+  // The traveler brings up nothing but the day's question, a hope or a nearer stop.
+  claim @opener is :writer or @topic.restarted() is :nothing | :moved | :words(:hope | :nearer(_))
+
 // Goes back to the first of the questions about a step.
-fn Question.restarted(self) -> Question {
+fn Topic.restarted(self) -> Topic {
   if self is :distance(purpose, _) | :kind(purpose, _, _) { :words(purpose) } else { self }
 }
 
+fn Question.restarted(self) -> Question { Question { ..self, topic: @topic.restarted() } }
+
+// Whether a step has its words, and is waiting for its size or its kind.
+fn Question.is_half_written(self) -> Bool { @topic is :distance(_, _) | :kind(_, _, _) }
+
 // Whether this is the first question after one of the writer's commands.
-fn Question.is_the_writers_own(self) -> Bool {
-  match self {
-    :words(:hope(opener) | :nearer(_, opener)) => opener is :writer
-    :words(:detour(_) | :reword(_)) | :rides(_) => true
-    :nothing | :moved | :distance(_, _) | :kind(_, _, _) => false
-  }
+fn Question.is_the_writers_own(self) -> Bool { @opener is :writer and not @is_half_written() }
+
+fn from_writer(take topic: Topic) -> Question { Question { topic, opener: :writer } }
+
+fn from_traveler(take topic: Topic) -> Question {
+  proved require topic is :nothing | :moved | :words(:hope | :nearer(_))
+
+  Question { topic, opener: :traveler }
 }
 
 fn Talk.ask(edit self) {
-  match @question {
+  match @question.topic {
     :nothing => if not @is_over {
       if @book.sign is none { @show_sign() }
       @said.say("(map, story, help or quit)")
@@ -42,8 +53,8 @@ fn Talk.ask(edit self) {
           + "Enter if you'd rather not say."
       )
     }
-    :words(:hope(_)) => @said.say("Where do you hope to get to? It can be as far off as you like.")
-    :words(:nearer(id, _)) => {
+    :words(:hope) => @said.say("Where do you hope to get to? It can be as far off as you like.")
+    :words(:nearer(id)) => {
       @said.say("What's a stop on the way to {@quoted(id)}? {@advice()}")
       @said.say(
         if @book.roads.is_destination(id) {
@@ -78,7 +89,7 @@ fn Talk.menu(edit self, question: Str, choices: [Str]) {
 }
 
 fn Talk.answer(edit self, line: Str) {
-  claim if old @question is :nothing | :moved {
+  claim if old @question.topic is :nothing | :moved {
     takes_down(reply.outcome_of(line), old @today, old @book, @book)
   } else {
     same_reports(old @book, @book)
@@ -86,26 +97,11 @@ fn Talk.answer(edit self, line: Str) {
 
   claim reply.outcome_of(line) is not none or keeps_the_question(old @book, @book)
 
-  match @question {
+  match @question.topic {
     :nothing | :moved => @answer_moved(line)
     :words(purpose) => @answer_words(purpose, line)
-    :distance(purpose, words) => {
-      if reply.is_pass(line) {
-        @said.say("We'll leave that one unwritten.")
-        return @return_to_sign()
-      }
-
-      distance = reply.distance_of(line) else return @said.say("Give me a number, or say skip.")
-      @question = :kind(purpose, words, distance)
-    }
-    :kind(purpose, words, distance) => {
-      kind = reply.kind_of(line)
-      if kind is none and not reply.is_pass(line) {
-        return @said.say("Give me one of the numbers.")
-      }
-
-      @write(purpose, Step { words, distance, kind })
-    }
+    :distance(purpose, words) => @answer_distance(purpose, words, line)
+    :kind(purpose, words, distance) => @answer_kind(purpose, words, distance, line)
     :rides(id) => @answer_rides(id, line)
   }
 }

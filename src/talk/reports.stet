@@ -10,7 +10,7 @@ fn Talk.answer_moved(edit self, line: Str) {
     @said.say("There's nothing to ask about until tomorrow. If you've finished a stop, say did.")
   } else if not reply.is_pass(line) {
     @said.say("I didn't catch that. Say help to see what I understand.")
-  } else if @question is :moved {
+  } else if @question.topic is :moved {
     @passed_on = @today
     @said.say("Then we'll just watch the road. Nothing is written down, and the sign stays up.")
   }
@@ -45,7 +45,7 @@ fn Talk.report(edit self, id: StopId, outcome: Outcome) {
             + "that needs changing, and not you."
         }
       )
-      @question = :words(:nearer(id, :traveler))
+      @question = from_traveler(:words(:nearer(id)))
     }
   }
 }
@@ -87,7 +87,7 @@ fn Talk.aim_farther(edit self, reached: StopId) {
   next = @book.roads.stops[reached].toward else return @return_to_sign_or_ask_for_step()
   is_too_far = @book.step(next).distance.is_beyond(Pace.of(@book).aim())
   if @book.roads.is_clear(next) and (is_too_far or not @book.can_offer(next)) {
-    @question = :words(:nearer(next, :traveler))
+    @question = from_traveler(:words(:nearer(next)))
   } else {
     @return_to_sign_or_ask_for_step()
   }

@@ -6,7 +6,8 @@ part of talk
 fn Talk.return_to_sign(edit self) {
   claim only_fills_the_sign(old @book, @book)
 
-  @question = if @book.due(@today) is none or @passed_on == @today { :nothing } else { :moved }
+  is_due = @book.due(@today) is not none and @passed_on != @today
+  @question = from_traveler(if is_due { :moved } else { :nothing })
   if @book.sign is none and pace.choose(@book) is some(id) { @put_up(id) }
 }
 
@@ -17,12 +18,12 @@ fn Talk.return_to_sign_or_ask_for_step(edit self) {
   @return_to_sign()
   if @book.sign is not none { return }
   retired = @book.roads.last_clear() else {
-    @question = :words(:hope(:traveler))
+    @question = from_traveler(:words(:hope))
     return
   }
 
   @said.say("{@quoted(retired)} is still ahead, but it won't go back on the sign in those words.")
-  @question = :words(:nearer(retired, :traveler))
+  @question = from_traveler(:words(:nearer(retired)))
 }
 
 fn Talk.put_up(edit self, id: StopId) {

@@ -10,7 +10,7 @@ fn Talk.remember(edit self, take book: Journal, question: Question) {
 }
 
 fn Talk.undo(edit self) {
-  if @question != @question.restarted() {
+  if @question.is_half_written() {
     @question = @question.restarted()
     return @said.say("Scratch that.")
   }
@@ -23,5 +23,5 @@ fn Talk.undo(edit self) {
   (book, question) = @earlier.pop_back() else return @said.say("There's nothing to take back.")
   (@book, @question) = (book, question)
   @said.say("Taken back.")
-  if @question is :nothing | :moved { @show_sign() }
+  if @question.topic is :nothing | :moved { @show_sign() }
 }

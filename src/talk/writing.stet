@@ -2,11 +2,13 @@
 part of talk
 
 fn Talk.answer_words(edit self, purpose: Purpose, line: Str) {
+  proved require @question.topic == :words(purpose)
+
   // A bare yes or no is a reply to the question, and not the words of a step.
   if reply.is_pass(line) or reply.outcome_of(line) is some(:wait) { return @return_to_sign() }
   if reply.outcome_of(line) is not none { return @said.say("Put it in a few words for the sign.") }
 
-  if purpose is :hope(_) {
+  if purpose is :hope {
     return @write(purpose, Step { words: line, distance: :longer })
   }
 
@@ -18,17 +20,35 @@ fn Talk.answer_words(edit self, purpose: Purpose, line: Str) {
     return @write(purpose, Step { ..@book.step(id), words: line })
   }
 
-  @question = :distance(purpose, line)
+  @question.topic = :distance(purpose, line)
+}
+
+fn Talk.answer_distance(edit self, purpose: Purpose, words: Text, line: Str) {
+  proved require @question.topic == :distance(purpose, words)
+
+  if reply.is_pass(line) {
+    @said.say("We'll leave that one unwritten.")
+    return @return_to_sign()
+  }
+
+  distance = reply.distance_of(line) else return @said.say("Give me a number, or say skip.")
+  @question.topic = :kind(purpose, words, distance)
+}
+
+fn Talk.answer_kind(edit self, purpose: Purpose, words: Text, distance: Distance, line: Str) {
+  kind = reply.kind_of(line)
+  if kind is none and not reply.is_pass(line) { return @said.say("Give me one of the numbers.") }
+  @write(purpose, Step { words, distance, kind })
 }
 
 fn Talk.write(edit self, purpose: Purpose, written: Step) {
   match purpose {
-    :hope(_) => {
+    :hope => {
       id = @book.add_hope(written, @today)
       @said.say("That's on the map, and it's a long way. Drivers stop more for a nearer town.")
-      @question = :words(:nearer(id, :traveler))
+      @question = from_traveler(:words(:nearer(id)))
     }
-    :nearer(toward, _) => {
+    :nearer(toward) => {
       id = @book.add_nearer(toward, written, @today)
       @said.say("That's on the map as stop {id + 1}.")
       @return_to_sign_or_ask_for_step()
