@@ -5,7 +5,7 @@ import time { Date }
 import ./journal { Entry, Journal, Outcome, Sign, asks_nothing_new, keeps_the_question, report_of }
 import ./pace { Pace }
 import ./page { Page }
-import ./reply { Action, Verb }
+import ./reply { Action, Command, Verb }
 import ./roads { RideCount, StopId, keeps_the_past, most_rides, reopens_only }
 import ./step { Distance, Kind, Step }
 import ./story
@@ -19,8 +19,8 @@ pub type Talk {
   pub readonly is_over: Bool = false,
   today: Date,
   question: Question = from_traveler(:nothing),
-  passed_on: Date? = none,                        // the day when the writer chose not to report
-  earlier: Deque<(Journal, Question)> = Deque(),  // what undo goes back to, oldest first
+  passed_on: Date? = none,               // the day when the writer chose not to report
+  earlier: Deque<Checkpoint> = Deque(),  // what undo goes back to, oldest first
   said: Page = Page.new(),
 }
   // The methods that are left out here have claims of their own, or else are undo.
@@ -100,22 +100,14 @@ pub fn Talk.hear(edit self, typed: Str, today: Date) {
   @today = today
   line = tidy(typed)
   command = reply.command_of(line)
-  book = @book
-  question = @question
+  before = @checkpoint()
   match command {
     some(:general(verb)) => @obey(verb)
     some(:on_stop(action, number)) => @act(action, number)
     none => @answer(line)
   }
 
-  // A sign that the journal put up by itself isn't the writer's change, so undo goes past it.
-  is_change = match command {
-    some(:general(:undo)) => false
-    some(:on_stop(:pick, _)) => @book != book
-    else => @book.log.size != book.log.size
-  }
-
-  if is_change { @remember(book, question) }
+  @remember_if_changed(before, command)
 
   // The date may have changed since the question was first asked.
   if @question.topic is :moved and @book.due(today) is none { @question = from_traveler(:nothing) }

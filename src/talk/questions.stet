@@ -24,8 +24,6 @@ fn Topic.restarted(self) -> Topic {
   if self is :distance(purpose, _) | :kind(purpose, _, _) { :words(purpose) } else { self }
 }
 
-fn Question.restarted(self) -> Question { Question { ..self, topic: @topic.restarted() } }
-
 // Whether a step has its words, and is waiting for its size or its kind.
 fn Question.is_half_written(self) -> Bool { @topic is :distance(_, _) | :kind(_, _, _) }
 
