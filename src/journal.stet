@@ -241,6 +241,8 @@ pub fn Journal.report(edit self, id: StopId, outcome: Outcome, today: Date) {
   }
 
   // So no stop is offered after a second wait in the same words, unless a ride came in between.
+  // Other claims go by keys. Only this one goes by the words themselves, and so says that a new
+  // size or kind doesn't make a new step.
   claim every at, entry in old @log {
     if outcome is :wait and entry.event is :report(:wait) and entry.stop == id {
       entry.step.words != taken.words

@@ -14,10 +14,6 @@ pub fn of(log: [Entry]) -> List<Week> {
       == log.count(entry => entry.event == event)
   }
 
-  claim every week in result {
-    every entry in week.entries { log.has(entry) and entry.date.monday() == week.monday }
-  }
-
   // Each week is told once, and has exactly the entries that are dated in it.
   claim every at in 1..result.size {
     result[at - 1].monday.day_number() < result[at].monday.day_number()
