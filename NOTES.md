@@ -29,9 +29,10 @@ An *early ride* is one that leaves its stop unfinished.
 - The sign stays up until it gets a ride or a "no", another stop is picked or reopened, or it's no
   longer next on a wanted road.
 - A sign is due on any local date but its own, even an earlier one, so that a wrong clock doesn't hold
-  the journal up. It's dated anew when it gets another stop, different words, a "some" or an early ride,
-  even by `did`. Picking, marking or rewording it in the same words keeps its date, and it's asked about
-  again if it's due, unless Enter was pressed at that day's question in this visit.
+  the journal up. So a date that the clock leaves and comes back to can count as a new day. The sign is
+  dated anew when it gets another stop, different words, a "some" or an early ride, even by `did`.
+  Picking its own stop, marking that or rewording it in the same words keeps its date. It's then asked
+  about again if it's due, unless Enter was pressed at that day's question in this visit.
 - After an early ride on the sign, the turn goes to another stop that isn't a destination: the one whose
   last report is oldest, by the order of the reports and not their dates. One with no report comes
   first, and the pace chooses among several of those. If none can be offered, the sign stays up.
