@@ -28,6 +28,13 @@ fn Talk.return_to_sign_or_ask_for_step(edit self) {
 
 fn Talk.put_up(edit self, id: StopId) {
   proved require @book.can_offer(id)
+  claim @book.log == old @book.log and @book.roads == old @book.roads
+  claim @book.sign
+    == if (old @book).sign?.stop == id {
+      old @book.sign
+    } else {
+      Sign { stop: id, written: @today }
+    }
 
   @book.hold(id, @today)
   @show_sign()
